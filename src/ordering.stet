@@ -1,0 +1,53 @@
+// A product's replenishment settings, and the order that they call for on one morning.
+import json { Json }
+import time
+
+// Nine digits keep every total exact, even over all the days that the calendar has.
+pub const max_number = 999_999_999
+
+// A count of units or days, as it's typed or read from a file.
+pub type Number = Int where 0 <= it <= max_number
+pub type Positive = Int where 1 <= it <= max_number
+
+pub table Weekday | title: Str {
+  mon             | "Mon"
+  tue             | "Tue"
+  wed             | "Wed"
+  thu             | "Thu"
+  fri             | "Fri"
+  sat             | "Sat"
+  sun             | "Sun"
+}
+
+pub fn weekday_of(date: time.Date) -> Weekday { Weekday.all[date.weekday() - 1] }
+
+pub data Settings {
+  reorder_level: Number,
+  target_stock: Number,
+  case_size: Positive,
+  delivery_delay: Number,  // in days
+  ordering_days: Set<Weekday>,
+} where reorder_level <= target_stock, "the reorder level is above the target stock"
+
+pub Settings is Json
+
+// Returns the units to order. It's given no sales, so it can't act on any that are still to come.
+pub fn Settings.order_size(self, weekday: Weekday, on_shelf: Size, on_order: Size) -> Size {
+  spec expected = on_shelf + on_order
+
+  // An order is placed just when it's an ordering day, and the stock on the shelf and on order is
+  // down to the reorder level and short of the target.
+  claim (result > 0)
+    == (@ordering_days.has(weekday) and expected <= @reorder_level and expected < @target_stock)
+
+  claim result % @case_size == 0
+
+  // It reaches the target, and no case in it could be left out.
+  claim if result > 0 {
+    @target_stock <= expected + result < @target_stock + @case_size
+  }
+
+  position = on_shelf + on_order
+  if not @ordering_days.has(weekday) or position > @reorder_level { return 0 }
+  (@target_stock - position).ceil_div(@case_size) * @case_size
+}
