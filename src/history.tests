@@ -1,0 +1,41 @@
+import ./samples { Sales, history_of, steady }
+
+fn last_demand(sales: [Sales]) -> Demand { history_of(sales).days[sales.size - 1].demand }
+
+// Whole weeks that start with these Mondays, and sell 100 on every other day.
+fn weeks(mondays: [Sales]) -> List<Sales> { mondays.flat_map(monday => [monday] + steady(6, 100)) }
+
+test "a stocked day isn't estimated, even if it sold nothing" {
+  expect last_demand([:stocked(9), :stocked(0)]) == :recorded
+}
+
+test "an empty day gets the average of its weekday, rounded half up" {
+  expect last_demand(weeks([:stocked(10), :stocked(13)]) + [:empty(0)]) == :estimated(12)
+  expect last_demand(weeks([:stocked(10), :stocked(13)]) + [:empty(4)]) == :estimated(8)
+}
+
+test "days that sold less than the empty day are left out" {
+  expect last_demand(weeks([:stocked(2), :stocked(14)]) + [:empty(10)]) == :estimated(4)
+  expect last_demand(weeks([:stocked(10), :stocked(14)]) + [:empty(10)]) == :estimated(2)
+}
+
+test "a record day adds nothing, and is still marked as an estimate" {
+  expect last_demand([:stocked(5), :empty(50)]) == :estimated(0)
+}
+
+test "other empty days don't drag an estimate down" {
+  expect last_demand(weeks([:stocked(10), :empty(1)]) + [:empty(0)]) == :estimated(10)
+}
+
+test "with no stocked day on that weekday, the others are used" {
+  expect last_demand([:stocked(4), :stocked(8), :empty(1)]) == :estimated(5)
+}
+
+test "old sales are forgotten, but not because of a long outage" {
+  expect last_demand(steady(7, 900) + steady(56, 10) + [:empty(0)]) == :estimated(10)
+  expect last_demand(steady(7, 10) + List.filled(100, Sales.empty(0))) == :estimated(10)
+}
+
+test "later sales aren't used, even when there's nothing else" {
+  expect history_of([:empty(3), :stocked(50)]).days[0].demand == :unknown
+}
