@@ -1,7 +1,8 @@
 // Values that several modules' tests start from.
 import time { Date }
-import ./history { History }
-import ./ordering { Number }
+import ./history { Day, History }
+import ./ordering { Number, Positive, Settings, Weekday }
+import ./replay { Shelf }
 
 // One day's sales, on a shelf that stayed stocked or went empty.
 pub type Sales = stocked(Number) | empty(Number)
@@ -24,3 +25,53 @@ pub fn history_of(sales: [Sales]) -> History {
 }
 
 pub fn steady(days: Size, sold: Number) -> List<Sales> { List.filled(days, Sales.stocked(sold)) }
+
+// Orders on any day, in cases of 6 that take two days to come.
+pub fn daily_settings() -> Settings {
+  Settings {
+    reorder_level: 10,
+    target_stock: 20,
+    case_size: 6,
+    delivery_delay: 2,
+    ordering_days: Set.of(Weekday.all),
+  }
+}
+
+// Generated numbers are kept close together, so that orders, shortages and expiry all meet.
+type Few = Int where 0 <= it <= 12
+
+pub data Shop {
+  opening_stock: Few,
+  spare_life: Few?,
+  reorder_level: Few,
+  above_level: Few,
+  spare_case_size: Few,
+  delivery_delay: Few,
+  days_off: List<Weekday>,
+  // The sales, and whether the shelf was empty. These repeat, to outlast delays and shelf lives.
+  pattern: List<(Few, Bool)>,
+}
+
+pub fn Shop.shelf(self) -> Shelf {
+  Shelf { opening_stock: @opening_stock, life: @spare_life.map(days => Positive(days + 1)) }
+}
+
+pub fn Shop.settings(self) -> Settings {
+  Settings {
+    reorder_level: @reorder_level * 2,
+    target_stock: (@reorder_level + @above_level) * 2,
+    case_size: @spare_case_size + 1,
+    delivery_delay: @delivery_delay,
+    ordering_days: Set.of(Weekday.all.filter(day => not @days_off.has(day))),
+  }
+}
+
+pub fn Shop.days(self) -> List<Day> {
+  sales = @pattern.map(((sold, was_empty)) => if was_empty {
+    Sales.empty(sold)
+  } else {
+    Sales.stocked(sold)
+  })
+
+  history_of(sales + sales + sales).days
+}

@@ -1,0 +1,60 @@
+import ./samples { Sales, Shop, daily_settings, history_of, steady }
+
+fn ledger(shelf: Shelf, settings: Settings, sales: [Sales]) -> List<Entry> {
+  Replay.new(shelf, settings, history_of(sales).days).entries
+}
+
+test "a week worked out by hand" {
+  week = ledger(Shelf { opening_stock: 12, life: none }, daily_settings(), steady(7, 5))
+  expect week.map(entry => entry.ordered) == [0, 18, 0, 0, 0, 12, 0]
+  expect week.map(entry => entry.delivered) == [0, 0, 0, 18, 0, 0, 0]
+  expect week.map(entry => entry.missed) == [0, 0, 3, 0, 0, 0, 2]
+  expect week.map(entry => entry.closing) == [7, 2, 0, 13, 8, 3, 0]
+}
+
+test "with no delay, an order is on the shelf the same day" {
+  at_once = Settings { ..daily_settings(), delivery_delay: 0 }
+  first = ledger(Shelf { opening_stock: 0, life: none }, at_once, steady(1, 5))[0]
+  expect first.delivered == 24 and first.missed == 0
+}
+
+test "stock spoils at the end of its last day, and newer stock is kept" {
+  days = ledger(Shelf { opening_stock: 10, life: 3 }, daily_settings(), steady(5, 1))
+  expect days.map(entry => entry.spoiled) == [0, 0, 7, 0, 10]
+  expect days.map(entry => entry.closing) == [9, 8, 12, 11, 0]
+}
+
+test "estimated demand draws on the stock too" {
+  days = ledger(Shelf { opening_stock: 50, life: none }, daily_settings(), [:stocked(8), :empty(3)])
+  expect days[1].sold == 8 and days[1].closing == 34
+}
+
+test "matches a model that follows each unit and each order" (shop: Shop) {
+  (shelf, settings) = (shop.shelf(), shop.settings())
+  var arrivals = List.filled(shelf.opening_stock, 0)  // the day that each unit on the shelf came
+  var due = List<Int>()                               // the day that each unit on order will come
+  for today, entry in Replay.new(shelf, settings, shop.days()).entries {
+    var ordered = 0
+    is_day_off = shop.days_off.any(weekday => Int(weekday) == today % 7)
+    if not is_day_off and arrivals.size + due.size <= settings.reorder_level {
+      while arrivals.size + due.size < settings.target_stock {
+        due.grow_by(settings.case_size, today + settings.delivery_delay)
+        ordered += settings.case_size
+      }
+    }
+
+    delivery = due.filter(day => day == today)
+    arrivals.extend(delivery)
+    due.retain(day => day != today)
+
+    var missed = 0
+    for _ in 0..entry.day.sold + entry.day.estimated() {
+      if arrivals.is_empty() { missed += 1 } else { arrivals.remove(0) }
+    }
+
+    unsold = arrivals.size
+    if shelf.life is some(life) { arrivals.retain(day => today + 1 < day + life) }
+    expect (entry.ordered, entry.delivered, entry.missed) == (ordered, delivery.size, missed)
+    expect (entry.spoiled, entry.closing) == (unsold - arrivals.size, arrivals.size)
+  }
+}
