@@ -30,6 +30,11 @@ pub type Replay {
   pub readonly settings: Settings,
   pub readonly entries: List<Entry> = [],
 }
+  // Each entry follows from the ones before it and its own day.
+  claim every i, entry in @entries {
+    entry == next_entry(@shelf, @settings, @entries[..i], entry.day)
+  }
+
   // Stock balances on each day, from one day to the next, and over the whole replay.
   claim every entry in @entries {
     entry.opening + entry.delivered == entry.sold + entry.spoiled + entry.closing
@@ -80,9 +85,6 @@ pub fn Replay.new(shelf: Shelf, settings: Settings, days: [Day]) -> Replay {
   claim result.shelf == shelf and identical(result.settings, settings)
   claim result.entries.size == days.size
   claim every i, day in days { result.entries[i].day == day }
-  claim every i, day in days {
-    result.entries[i] == next_entry(shelf, settings, result.entries[..i], day)
-  }
 
   var replay = Replay { shelf, settings }
   for day in days { replay.add(day) }
@@ -132,4 +134,18 @@ fn expired(shelf: Shelf, earlier: [Entry], delivered_so_far: Size, unsold: Size)
   expiring = earlier.get(earlier.size + 1 - life) else return 0
   still_good = delivered_so_far - expiring.delivered_so_far
   max(unsold - still_good, 0)
+}
+
+// No hindsight: if two histories agree before some day, then so do their ledgers, and so does the
+// order on that day, whatever sells on it or afterwards.
+pub proof fn orders_ignore_the_future(a: Replay, b: Replay, today: Size) {
+  require a.shelf == b.shelf and identical(a.settings, b.settings)
+  require today < a.entries.size and today < b.entries.size
+  require every i in 0..today { a.entries[i].day == b.entries[i].day }
+  require a.entries[today].day.date == b.entries[today].day.date
+
+  claim a.entries[..today] == b.entries[..today]
+  claim a.entries[today].ordered == b.entries[today].ordered
+
+  if today > 0 { orders_ignore_the_future(a, b, today - 1) }
 }

@@ -58,3 +58,11 @@ test "matches a model that follows each unit and each order" (shop: Shop) {
     expect (entry.spoiled, entry.closing) == (unsold - arrivals.size, arrivals.size)
   }
 }
+
+// This starts from the sales and not from the demand, so it covers the estimates too.
+test "later sales never change an earlier order" (shop: Shop, other: Shop) {
+  known = shop.sales()
+  quiet = ledger(shop.shelf(), shop.settings(), known + [:empty(0)])
+  busy = ledger(shop.shelf(), shop.settings(), known + [:stocked(500)] + other.sales())
+  expect busy[..quiet.size].map(entry => entry.ordered) == quiet.map(entry => entry.ordered)
+}

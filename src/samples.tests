@@ -66,12 +66,14 @@ pub fn Shop.settings(self) -> Settings {
   }
 }
 
-pub fn Shop.days(self) -> List<Day> {
+pub fn Shop.sales(self) -> List<Sales> {
   sales = @pattern.map(((sold, was_empty)) => if was_empty {
     Sales.empty(sold)
   } else {
     Sales.stocked(sold)
   })
 
-  history_of(sales + sales + sales).days
+  sales + sales + sales
 }
+
+pub fn Shop.days(self) -> List<Day> { history_of(@sales()).days }
