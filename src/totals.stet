@@ -1,0 +1,97 @@
+// Adds up a replay, keeping recorded sales apart from estimated demand.
+import ./replay { Entry, Replay }
+
+// Units of demand, by where they came from.
+pub data Units { recorded: Int, estimated: Int }
+
+pub fn Units.total(self) -> Int { @recorded + @estimated }
+
+// A tilde marks every number that holds some estimated demand.
+pub fn Units.marked(self) -> Text {
+  claim if @estimated != 0 { result.starts_with("~") }
+
+  if @estimated == 0 { "{@recorded}" } else { "~{@total()}" }
+}
+
+// Recorded sales are served first, so a recorded sale only counts as missed if the day's stock
+// couldn't have covered it.
+pub fn sold_on(entry: Entry) -> Units {
+  claim result.recorded + result.estimated == entry.sold
+  claim result.recorded <= entry.day.sold
+
+  recorded = min(entry.sold, entry.day.sold)
+  Units { recorded, estimated: entry.sold - recorded }
+}
+
+pub fn missed_on(entry: Entry) -> Units {
+  claim if entry.sold + entry.missed == entry.day.sold + entry.day.estimated() {
+    result.recorded + result.estimated == entry.missed
+      and 0 <= result.recorded <= entry.day.sold
+      and 0 <= result.estimated <= entry.day.estimated()
+  }
+
+  sold = sold_on(entry)
+  Units {
+    recorded: entry.day.sold - sold.recorded,
+    estimated: entry.day.estimated() - sold.estimated,
+  }
+}
+
+// Stock that's thrown out after closing doesn't make an empty shelf.
+pub fn ran_out(entry: Entry) -> Bool { entry.sold == entry.opening + entry.delivered }
+
+pub data Totals {
+  days: Size,
+  opening: Int,
+  delivered: Int,
+  sold: Units,
+  missed: Units,
+  spoiled: Int,
+  closing: Int,
+  empty_days: Size,
+  stock_days: Int,  // the sum of each day's closing stock
+}
+
+pub fn Totals.new(run: Replay) -> Totals {
+  claim result.opening + result.delivered
+    == result.sold.recorded + result.sold.estimated + result.spoiled + result.closing
+
+  entries = run.entries
+  Totals {
+    days: entries.size,
+    opening: run.shelf.opening_stock,
+    delivered: entries.sum(entry => entry.delivered),
+    sold: Units {
+      recorded: entries.sum(entry => sold_on(entry).recorded),
+      estimated: entries.sum(entry => sold_on(entry).estimated),
+    },
+    missed: Units {
+      recorded: entries.sum(entry => missed_on(entry).recorded),
+      estimated: entries.sum(entry => missed_on(entry).estimated),
+    },
+    spoiled: entries.sum(entry => entry.spoiled),
+    closing: entries.last()?.closing else run.shelf.opening_stock,
+    empty_days: entries.count(ran_out),
+    stock_days: entries.sum(entry => entry.closing),
+  }
+}
+
+pub fn Totals.demand(self) -> Units {
+  Units {
+    recorded: @sold.recorded + @missed.recorded,
+    estimated: @sold.estimated + @missed.estimated,
+  }
+}
+
+// In tenths of a percent. It's rounded down, so that 100% means that nothing was missed.
+pub fn Totals.served_tenths(self) -> Int {
+  demand = @demand().total()
+  if demand == 0 { return 1000 }
+  @sold.total().mul_div(1000, demand, :down) else panic("a share is at most the whole")
+}
+
+pub fn Totals.average_stock_tenths(self) -> Int {
+  require @days > 0
+
+  @stock_days.mul_div(10, @days, :half_up) else panic("an average is at most one day's stock")
+}
