@@ -77,3 +77,21 @@ pub fn Shop.sales(self) -> List<Sales> {
 }
 
 pub fn Shop.days(self) -> List<Day> { history_of(@sales()).days }
+
+pub const milk_json =
+  `{"name": "Milk 1 L", "opening_stock": 12, "shelf_life_days": 4, "settings": {`
+    + `"reorder_level": 4, "target_stock": 20, "case_size": 6, "delivery_delay": 1, `
+    + `"ordering_days": ["mon", "wed", "fri"]}}`
+
+pub const milk_csv = """
+  date,sold,shelf_empty
+  2026-01-05,5,no
+  2026-01-06,5,no
+  2026-01-07,2,yes
+  2026-01-08,4,no
+  2026-01-09,3,no
+  2026-01-10,3,no
+  2026-01-11,2,no
+  2026-01-12,0,yes
+  2026-01-13,5,no
+  """
