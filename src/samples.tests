@@ -1,8 +1,10 @@
 // Values that several modules' tests start from.
 import time { Date }
 import ./history { Day, History }
+import ./inputs
 import ./ordering { Number, Positive, Settings, Weekday }
 import ./replay { Shelf }
+import ./workbench { Workbench }
 
 // One day's sales, on a shelf that stayed stocked or went empty.
 pub type Sales = stocked(Number) | empty(Number)
@@ -95,3 +97,9 @@ pub const milk_csv = """
   2026-01-12,0,yes
   2026-01-13,5,no
   """
+
+pub fn milk_bench() -> Workbench {
+  product = inputs.read_product(milk_json) catch _ { panic("the sample is valid") }
+  past = inputs.read_sales(milk_csv) catch _ { panic("the sample is valid") }
+  Workbench(product, past.days)
+}
