@@ -6,6 +6,7 @@ pub const muted = Style { dim: true }
 pub const selected = Style { reverse: true }
 pub const changed = Style { color: :cyan, bold: true }
 pub const good = Style { color: :green }
+pub const warning = Style { color: :yellow }
 pub const bad = Style { color: :red }
 pub const estimated = Style { color: :magenta }
 

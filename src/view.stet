@@ -2,6 +2,7 @@
 import extra/term_ui as ui
 import extra/tui { Style }
 import ./app { App }
+import ./chart
 import ./comparison { Measure, Verdict }
 import ./form { Digit, Field, Form }
 import ./styles
@@ -16,8 +17,8 @@ pub fn show(edit app: App) {
     comparison_panel(app.bench)
   })
 
-  ui.spacer()
-  ui.label("↑↓ field  0-9 ←→ change  q quit", style: styles.muted)
+  chart_panel(edit app)
+  ui.label(" ↑↓ field  0-9 ←→ change  [ ] scroll  q quit", style: styles.muted)
 
   form_keys(edit app.bench)
   if ui.is_pressed(:char('q')) { ui.quit() }
@@ -112,4 +113,20 @@ fn figure_column(heading: Str, figure_of: fn(Measure) -> (Text, Style)) {
       ui.label(figure, style: style, align: :right)
     }
   })
+}
+
+fn chart_panel(edit app: App) {
+  ui.panel(chart.legend, height: :fill, padding: (1, 0), () => ui.with_size((columns, _) => {
+    (first, end) = page_of_days(edit app, chart.days_that_fit(columns))
+    ui.canvas((edit frame) => chart.draw(edit frame, app.bench, first, end))
+  }))
+}
+
+// Handles the keys that scroll, and returns the days to draw.
+fn page_of_days(edit app: App, page: Size) -> (Size, Size) {
+  if ui.is_pressed(:char('[')) or ui.is_pressed(:page_up) { app.scroll(-page, page) }
+  if ui.is_pressed(:char(']')) or ui.is_pressed(:page_down) { app.scroll(page, page) }
+  if ui.is_pressed(:home) { app.scroll(-app.bench.days.size, page) }
+  if ui.is_pressed(:end) { app.scroll(app.bench.days.size, page) }
+  app.visible_days(page)
 }

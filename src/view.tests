@@ -46,3 +46,19 @@ test "any keys can be pressed on a screen of any size" (columns: u8, rows: u8, c
     _ = render(edit session, edit state)
   }
 }
+
+test "the chart scrolls a page at a time, and stops at each end" {
+  long = Workbench(milk_bench().product, samples.history_of(samples.steady(150, 3)).days)
+  var state = App { bench: long }, session = ui.Session.new((80, 24))
+  for (keys, first) in [
+    ("]", 65),
+    ("]]", 85),
+    ("[", 20),
+    ("[[", 0),
+    ("\x1b[F", 85),
+    ("\x1b[H", 0),
+  ] {
+    session.send_keys(keys)
+    expect render(edit session, edit state).contains("│            ╵{samples.date_of(first)}")
+  }
+}
