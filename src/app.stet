@@ -1,7 +1,7 @@
 // The state of the interface, and what the planner can do to it.
 import ./workbench { Workbench }
 
-pub data App { bench: Workbench, first_day: Size = 0 }
+pub data App { bench: Workbench, first_day: Size = 0, shows_days: Bool = false }
 
 // Returns the first day and the end of a page with room for this many.
 pub fn App.visible_days(self, page: Size) -> (Size, Size) {

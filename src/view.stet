@@ -4,6 +4,7 @@ import extra/tui { Style }
 import ./app { App }
 import ./chart
 import ./comparison { Measure, Verdict }
+import ./day_table
 import ./form { Digit, Field, Form }
 import ./styles
 import ./workbench { Workbench }
@@ -17,10 +18,11 @@ pub fn show(edit app: App) {
     comparison_panel(app.bench)
   })
 
-  chart_panel(edit app)
-  ui.label(" ↑↓ field  0-9 ←→ change  [ ] scroll  q quit", style: styles.muted)
+  if app.shows_days { days_panel(edit app) } else { chart_panel(edit app) }
+  ui.label(" ↑↓ field  0-9 ←→ change  [ ] scroll  v view  q quit", style: styles.muted)
 
   form_keys(edit app.bench)
+  if ui.is_pressed(:char('v')) { app.shows_days = not app.shows_days }
   if ui.is_pressed(:char('q')) { ui.quit() }
 }
 
@@ -119,6 +121,14 @@ fn chart_panel(edit app: App) {
   ui.panel(chart.legend, height: :fill, padding: (1, 0), () => ui.with_size((columns, _) => {
     (first, end) = page_of_days(edit app, chart.days_that_fit(columns))
     ui.canvas((edit frame) => chart.draw(edit frame, app.bench, first, end))
+  }))
+}
+
+fn days_panel(edit app: App) {
+  title = "Day by day · ~ holds estimated demand"
+  ui.panel(title, height: :fill, padding: (1, 0), () => ui.with_size((_, rows) => {
+    (first, end) = page_of_days(edit app, max(rows - day_table.heading_rows, 1))
+    day_table.show(app.bench, first, end)
   }))
 }
 

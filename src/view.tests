@@ -62,3 +62,11 @@ test "the chart scrolls a page at a time, and stops at each end" {
     expect render(edit session, edit state).contains("│            ╵{samples.date_of(first)}")
   }
 }
+
+test "v shows each day, with estimates apart from recorded sales" {
+  screen = screen_after("14v")
+  expect screen.contains("│ Tue 01-06 5 0 0 0 0 2 0 12 0 0 14 │")
+  expect screen.contains("│ Wed 01-07 2 ~3 18 0 ~3 0 0 6 0 0 0 9 │")
+  expect screen_after("v]").contains("Tue 01-13") and not screen.contains("Tue 01-13")
+  expect screen_after("vv") == screen_after("")
+}
