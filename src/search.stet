@@ -1,0 +1,87 @@
+// Looks for the lowest reorder level that serves enough of the demand.
+//
+// Every level is tried, from 0 up. Bisecting would be wrong, since a higher level can miss more: it
+// moves every later order, and leaves older stock to spoil. The search runs in slices, so that the
+// screen stays alive.
+import ./history { Day }
+import ./ordering { Number, Settings }
+import ./replay { Replay, Shelf }
+import ./totals { Totals }
+
+// The percentage of demand to serve.
+pub type Goal = Int where 1 <= it <= 100
+
+// The search ignores the reorder level in these settings, and keeps the rest.
+pub data Question { shelf: Shelf, settings: Settings, days: Frozen<List<Day>>, goal: Goal }
+
+fn Question.replay_at(self, level: Int) -> Replay {
+  Replay(@shelf, Settings { ..@settings, reorder_level: Number(level) }, @days)
+}
+
+fn Question.missed_at(self, level: Int) -> Int {
+  @replay_at(level).entries.sum(entry => entry.missed)
+}
+
+fn Question.most_missed(self) -> Int {
+  @days.sum(day => day.sold + day.estimated()) * (100 - @goal) / 100
+}
+
+pub type Search {
+  pub readonly question: Question,
+  pub readonly levels_tried: Size,
+  pub readonly best_level: Number,
+  best_missed: Int,
+  most_missed: Int,
+}
+  claim @most_missed == @question.most_missed()
+  claim @best_level < @levels_tried <= @question.settings.target_stock + 1
+  claim @best_missed == @question.missed_at(@best_level)
+
+  // No level so far misses less, and every lower level misses more and fails the goal.
+  claim every level in 0..@levels_tried { @question.missed_at(level) >= @best_missed }
+  claim every level in 0..@best_level {
+    @question.missed_at(level) > max(@best_missed, @most_missed)
+  }
+
+pub fn Search.new(question: Question) -> Search {
+  Search {
+    question,
+    levels_tried: 1,
+    best_level: 0,
+    best_missed: question.missed_at(0),
+    most_missed: question.most_missed(),
+  }
+}
+
+pub fn Search.meets_goal(self) -> Bool { @best_missed <= @most_missed }
+
+pub fn Search.is_done(self) -> Bool {
+  // It only gives up when no level at all meets the goal.
+  claim if result and not @meets_goal() {
+    every level in 0..=@question.settings.target_stock { @question.missed_at(level) > @most_missed }
+  }
+
+  @meets_goal() or @levels_tried > @question.settings.target_stock
+}
+
+pub fn Search.best_totals(self) -> Totals { Totals(@question.replay_at(@best_level)) }
+
+// Tries more levels, until it has replayed about this many days.
+pub fn Search.advance(edit self, days: Size) {
+  for _ in 0..=days / (@question.days.size + 1) {
+    if @is_done() { return }
+    @try_next_level()
+  }
+}
+
+fn Search.try_next_level(edit self) {
+  require not @is_done()
+
+  missed = @question.missed_at(@levels_tried)
+  if missed < @best_missed {
+    @best_level = Number(@levels_tried)
+    @best_missed = missed
+  }
+
+  @levels_tried += 1
+}
