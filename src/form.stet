@@ -65,7 +65,15 @@ pub fn Form.value(self, field: Field) -> Text {
 }
 
 pub type Digit = Int where 0 <= it <= 9
-pub type Edit = previous_field | next_field | digit(Digit) | erase | decrease | increase
+
+pub type Edit =
+  | previous_field
+  | next_field
+  | digit(Digit)
+  | erase
+  | decrease
+  | increase
+  | set_level(Number)
 
 pub fn Form.apply(edit self, change: Edit) {
   was_typing = @is_typing
@@ -78,6 +86,7 @@ pub fn Form.apply(edit self, change: Edit) {
     :erase => @change_number(number => number / 10)
     :decrease => @change_number(number => number - 1)
     :increase => @change_number(number => number + 1)
+    :set_level(level) => @reorder_level = level
   }
 }
 

@@ -5,6 +5,7 @@ import ./app { App }
 import ./chart
 import ./comparison { Measure, Verdict }
 import ./day_table
+import ./dialogs
 import ./form { Digit, Field, Form }
 import ./styles
 import ./workbench { Workbench }
@@ -19,11 +20,20 @@ pub fn show(edit app: App) {
   })
 
   if app.shows_days { days_panel(edit app) } else { chart_panel(edit app) }
-  ui.label(" ↑↓ field  0-9 ←→ change  [ ] scroll  v view  q quit", style: styles.muted)
+  ui.label(
+    " ↑↓ field  0-9 ←→ change  [ ] scroll  v view  f find level  q quit",
+    style: styles.muted,
+  )
 
   form_keys(edit app.bench)
   if ui.is_pressed(:char('v')) { app.shows_days = not app.shows_days }
+  if ui.is_pressed(:char('f')) { app.start_search() }
   if ui.is_pressed(:char('q')) { ui.quit() }
+
+  match app.dialog {
+    :closed => {}
+    :search(running) => dialogs.search_dialog(edit app, running)
+  }
 }
 
 fn form_keys(edit bench: Workbench) {

@@ -3,6 +3,8 @@ import ./samples { milk_bench }
 
 const down = "\x1b[B"
 const right = "\x1b[C"
+const left = "\x1b[D"
+const escape = "\x1b"
 
 fn render(edit session: ui.Session, edit state: App) -> Text {
   session.render((edit provider) => with ui.View = edit provider { show(edit state) }).text()
@@ -69,4 +71,33 @@ test "v shows each day, with estimates apart from recorded sales" {
   expect screen.contains("│ Wed 01-07 2 ~3 18 0 ~3 0 0 6 0 0 0 9 │")
   expect screen_after("v]").contains("Tue 01-13") and not screen.contains("Tue 01-13")
   expect screen_after("vv") == screen_after("")
+}
+
+test "f finds a level, which Enter uses and Esc doesn't" {
+  expect screen_after("f").contains("The lowest level that does is 12.")
+  expect screen_after("f\r").contains("Reorder level 4 12 ││ Missed sales ~8 0")
+  expect screen_after("f{escape}") == screen_after("")
+}
+
+test "the arrows change the goal, and the search runs again" {
+  expect screen_after("f{left.repeat(40)}").contains("The lowest level that does is 0.")
+  expect screen_after("f{right.repeat(9)}").contains("◂ 100% ▸")
+}
+
+test "the search says when no level is enough, even if the form's is above the target" {
+  expect screen_after("\t1f").contains("No level up to the target stock does.")
+}
+
+test "a long search shows its progress, offers nothing early, and can be canceled" {
+  var state = App { bench: milk_bench() }, session = ui.Session.new((80, 24))
+  session.send_keys("\t999999999\t\t30f\r")
+  first = render(edit session, edit state)
+  expect first.contains("of 1000000000 levels")
+
+  session.advance(1ms)
+  expect render(edit session, edit state) != first
+
+  session.send_keys(escape)
+  expect not render(edit session, edit state).contains("levels")
+  expect state.bench.form.reorder_level == 4
 }
