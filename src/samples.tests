@@ -1,5 +1,6 @@
 // Values that several modules' tests start from.
 import time { Date }
+import ./change { Change }
 import ./history { Day, History }
 import ./inputs
 import ./ordering { Number, Positive, Settings, Weekday }
@@ -102,4 +103,11 @@ pub fn milk_bench() -> Workbench {
   product = inputs.read_product(milk_json) catch _ { panic("the sample is valid") }
   past = inputs.read_sales(milk_csv) catch _ { panic("the sample is valid") }
   Workbench(product, past.days)
+}
+
+pub fn milk_change(reorder_level: Number, reason: Str) -> Change {
+  var bench = milk_bench()
+  bench.apply(:set_level(reorder_level))
+  after = bench.after else panic("the level is within the target")
+  Change { product_name: bench.product.name, reason, date: date_of(9), before: bench.before, after }
 }

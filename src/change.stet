@@ -1,0 +1,156 @@
+// The document that a manager reviews: the change, and all of the evidence for it.
+import time
+import unicode
+import ./comparison { Measure }
+import ./history { Day, days_compared }
+import ./ledger { Column, estimate_cell }
+import ./ordering { Settings, Weekday, weekday_of }
+import ./replay { Replay, Shelf }
+import ./totals { Totals }
+import ./workbench { Outcome }
+
+pub data Change {
+  product_name: Text,
+  reason: Text,
+  date: time.Date,
+  before: Frozen<Outcome>,
+  after: Frozen<Outcome>,
+}
+
+pub fn Change.document(self) -> Text {
+  (before, after) = (@before.replay, @after.replay)
+  [
+    section("Proposed reorder settings for {@product_name}", @introduction()),
+    section("Settings", settings_table(before.settings, after.settings)),
+    section("Results of the replay", results_table(@before.totals, @after.totals)),
+    section("Stock balance", balance_table(@before.totals, @after.totals)),
+    section("Demand", demand_note(before.entries.map(entry => entry.day))),
+    section("How each day is replayed", method_note(before.shelf)),
+    section("Day by day, old settings", ledger_table(before)),
+    section("Day by day, new settings", ledger_table(after)),
+  ].join("\n")
+}
+
+fn section(title: Str, body: Str) -> Text {
+  "{title}\n{"-".repeat(title.char_count())}\n{body.trim_end()}\n"
+}
+
+// The first column has titles, and the rest have figures.
+fn aligned(rows: [List<Text>]) -> Text {
+  unicode.format_table(
+    rows,
+    [unicode.Align.left] + List.filled(rows[0].size - 1, unicode.Align.right),
+  )
+}
+
+fn Change.introduction(self) -> Text {
+  reason = if @reason.is_blank() { "none given" } else { @reason.trim() }
+  """
+    Saved on {@date} (UTC) for a manager's review. It hasn't been applied.
+    Reason: {reason}
+    A figure with ~ holds estimated demand.
+    """
+}
+
+fn settings_table(before: Settings, after: Settings) -> Text {
+  var rows: List<List<Text>> = [["", "Old", "New"]]
+  new_lines = settings_lines(after)
+  for i, (title, old_value) in settings_lines(before) {
+    new_value = new_lines[i].1
+    rows.push([title, old_value, new_value, if old_value == new_value { "" } else { "changed" }])
+  }
+
+  aligned(rows)
+}
+
+fn settings_lines(settings: Settings) -> List<(Text, Text)> {
+  days = Weekday.all.filter(day => settings.ordering_days.has(day)).map(day => day.title)
+  [
+    ("Reorder level", "{settings.reorder_level}"),
+    ("Target stock", "{settings.target_stock}"),
+    ("Case size", "{settings.case_size}"),
+    ("Delivery delay", settings.delivery_delay.with_noun("day", "days")),
+    ("Ordering days", if days.is_empty() { "none" } else { days.join(" ") }),
+  ]
+}
+
+fn results_table(before: Totals, after: Totals) -> Text {
+  var rows: List<List<Text>> = [["", "Old", "New", "Change"]]
+  for measure in Measure.all {
+    rows.push([
+      measure.title,
+      measure.figure(before),
+      measure.figure(after),
+      measure.change(before, after),
+    ])
+  }
+
+  aligned(rows)
+}
+
+fn balance_table(before: Totals, after: Totals) -> Text {
+  aligned([
+    ["", "Opening", "+ Deliveries", "= Sales", "+ Spoilage", "+ Closing"],
+    balance_row("Old", before),
+    balance_row("New", after),
+  ])
+}
+
+fn balance_row(title: Str, totals: Totals) -> List<Text> {
+  [
+    title,
+    "{totals.opening}",
+    "{totals.delivered}",
+    totals.sold.marked(),
+    "{totals.spoiled}",
+    "{totals.closing}",
+  ]
+}
+
+fn demand_note(days: [Day]) -> Text {
+  facts = aligned([
+    ["First day", "{days[0].date}"],
+    ["Last day", "{days[days.size - 1].date}"],
+    ["Recorded sales", "{days.sum(day => day.sold)}"],
+    ["Estimated demand on top", "~{days.sum(day => day.estimated())}"],
+    ["Days recorded as empty", "{days.count(day => day.was_empty())}"],
+    ["  with nothing to go on (~?)", "{days.count(day => day.demand is :unknown)}"],
+  ])
+  """
+    {facts}
+    An empty day's demand is estimated from up to {days_compared} stocked days before it. It's
+    the average of those that sold at least as much, from its own weekday if that
+    is among them. It draws down the replayed stock, so it bears on every result.
+    """
+}
+
+fn method_note(shelf: Shelf) -> Text {
+  life = if shelf.life is some(days) {
+    "Stock can be sold for {days.with_noun("day", "days")}, counting the day it arrives."
+  } else {
+    "No shelf life was given, so nothing spoils."
+  }
+
+  """
+    The order is placed first, from the opening stock (Open) and the stock already
+    on order (Due). Then the delivery arrives (In), the oldest stock is sold, and
+    expired stock is thrown out. Nothing is on order at the start.
+    {life}
+    """
+}
+
+fn ledger_table(run: Replay) -> Text {
+  var rows: List<List<Text>> = [["Date", "Recorded", "Estimated"]]
+  for column in Column.all { rows[0].push(column.title) }
+  for entry in run.entries {
+    day = entry.day
+    demand: List<Text> = [
+      "{weekday_of(day.date).title} {day.date}",
+      "{day.sold}",
+      estimate_cell(day),
+    ]
+    rows.push(demand + Column.all.map(column => column.cell(entry)))
+  }
+
+  aligned(rows)
+}
