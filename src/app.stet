@@ -1,4 +1,7 @@
 // The state of the interface, and what the planner can do to it.
+import io
+import time
+import ./change { Change }
 import ./ordering { Number }
 import ./search { Goal, Question, Search }
 import ./workbench { Workbench }
@@ -6,7 +9,9 @@ import ./workbench { Workbench }
 // A search replays about this many days between one frame and the next.
 const days_per_slice = 200_000
 
-pub type Dialog = closed | search(Search)
+pub type Dialog = closed | search(Search) | save
+
+pub type Notice = saved(file: Text) | refused(why: Text)
 
 pub data App {
   bench: Workbench,
@@ -14,6 +19,8 @@ pub data App {
   shows_days: Bool = false,
   goal: Goal = 95,
   dialog: Dialog = :closed,
+  reason: Text = "",
+  notice: Notice? = none,  // It's shown until the next key.
 }
 
 // Returns the first day and the end of a page with room for this many.
@@ -49,4 +56,35 @@ pub fn App.change_goal(edit self, step: Int) {
 pub fn App.use_level(edit self, level: Number) {
   @bench.apply(:set_level(level))
   @dialog = :closed
+}
+
+pub fn App.start_saving(edit self) {
+  if @bench.form.problem() is some(problem) {
+    @notice = :refused(problem.message)
+  } else if @bench.form.settings() == @bench.product.settings {
+    @notice = :refused("The new settings are the same as the old.")
+  } else {
+    @dialog = :save
+  }
+}
+
+// `store` returns where it put the change. After a failure, the reason is kept for another try.
+pub fn App.save(edit self, date: time.Date, store: fn(Change) -> Text fails io.Error) {
+  after = @bench.after else panic("the dialog only opens on a valid form")
+  proposal = Change {
+    product_name: @bench.product.name,
+    reason: @reason,
+    date,
+    before: @bench.before,
+    after,
+  }
+
+  @dialog = :closed
+  file = store(proposal) catch e {
+    @notice = :refused("{e}")
+    return
+  }
+
+  @notice = :saved(file)
+  @reason = ""
 }

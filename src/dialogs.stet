@@ -1,6 +1,9 @@
 // The questions that are asked on top of the form.
+import io
+import time
 import extra/term_ui as ui
 import ./app { App }
+import ./change { Change }
 import ./comparison { Measure }
 import ./search { Search }
 import ./styles
@@ -44,5 +47,17 @@ fn search_result(finished: Search) {
         ui.label(figure, style: styles.of_figure(figure))
       })
     }
+  })
+}
+
+pub fn save_dialog(edit app: App, store: fn(Change) -> Text fails io.Error) {
+  ui.dialog("save", "Save the change and its evidence", width: width, gap: 1, () => {
+    ui.label("Reason, for the manager who reviews it:")
+    if ui.text_input("reason", edit app.reason, placeholder: "optional") {
+      app.save(time.date(Clock.now()), store)
+    }
+
+    if ui.is_pressed(:escape) { app.dialog = :closed }
+    ui.label("enter save  escape cancel", style: styles.muted)
   })
 }

@@ -1,4 +1,4 @@
-// workbench PRODUCT SALES
+// workbench PRODUCT SALES [--out FOLDER]
 //
 // Shows what a change to a product's reorder settings would have done to its past stock.
 import cli
@@ -7,6 +7,7 @@ import screen_io { ScreenIo }
 import terminal
 import extra/term_ui as ui
 import ./app { App }
+import ./archive
 import ./inputs
 import ./view
 import ./workbench { Workbench }
@@ -15,9 +16,12 @@ import ./workbench { Workbench }
 data Options {
   product: cli.File,  // a JSON file with the product and its current settings
   sales: cli.File,    // a CSV file with the columns date, sold and shelf_empty
+  out: cli.File?,     // the folder to save changes in, if not ./changes
 }
 
-Options is cli.Cli { product as "PRODUCT", sales as "SALES" }
+Options is cli.Cli {
+  product as "PRODUCT", sales as "SALES", out as "--out FOLDER"
+}
 
 // How long the program has to finish after a signal such as SIGTERM.
 const time_to_stop = 5s
@@ -37,10 +41,10 @@ fn load(options: Options) -> Workbench {
 }
 
 // Takes over the terminal, runs the view until it ends, and then puts the terminal back.
-fn run_on_screen(edit app: App) -> ui.Ending {
+fn run_on_screen(edit app: App, folder: Path) -> ui.Ending {
   (ending, received) = terminal.full_screen(time_to_stop, screen => with ScreenIo = screen.io() {
     ui.run(edit app, (edit draft, edit provider) => with ui.View = edit provider {
-      view.show(edit draft)
+      view.show(edit draft, proposal => "{folder.display()}/{archive.save(folder, proposal)}")
     })
   })
 
@@ -53,7 +57,8 @@ fn main() -> u8 {
   options = cli.read<Options>("workbench") catch e { return cli.report(e) }
   bench = load(options) catch e { return io.report(1, "workbench: {e.message}") }
   var app = App { bench }
-  ending = run_on_screen(edit app) catch e {
+  folder: Path = options.out?.path() else "changes"
+  ending = run_on_screen(edit app, folder) catch e {
     return io.report(1, "workbench: can't use the terminal: {e}")
   }
 

@@ -1,7 +1,9 @@
 // What the screen shows, and what each key does.
+import io
 import extra/term_ui as ui
 import extra/tui { Style }
 import ./app { App }
+import ./change { Change }
 import ./chart
 import ./comparison { Measure, Verdict }
 import ./day_table
@@ -12,28 +14,41 @@ import ./workbench { Workbench }
 
 const form_width = 37
 const cell_width = 9
+const key_help = "↑↓ field  0-9 ←→ change  [ ] scroll  v view  f find level  s save  q quit"
 
-pub fn show(edit app: App) {
+pub fn show(edit app: App, store: fn(Change) -> Text fails io.Error) {
   ui.row(() => {
     settings_panel(app.bench)
     comparison_panel(app.bench)
   })
 
   if app.shows_days { days_panel(edit app) } else { chart_panel(edit app) }
-  ui.label(
-    " ↑↓ field  0-9 ←→ change  [ ] scroll  v view  f find level  q quit",
-    style: styles.muted,
-  )
+  status_line(edit app)
 
   form_keys(edit app.bench)
   if ui.is_pressed(:char('v')) { app.shows_days = not app.shows_days }
   if ui.is_pressed(:char('f')) { app.start_search() }
+  if ui.is_pressed(:char('s')) { app.start_saving() }
   if ui.is_pressed(:char('q')) { ui.quit() }
 
   match app.dialog {
     :closed => {}
     :search(running) => dialogs.search_dialog(edit app, running)
+    :save => dialogs.save_dialog(edit app, store)
   }
+}
+
+fn status_line(edit app: App) {
+  ui.intercept_keys(_ => {
+    app.notice = none
+    false
+  })
+
+  ui.column(padding: (1, 0), () => match app.notice {
+    some(:saved(file)) => ui.text("Saved for review: {file}", style: styles.good)
+    some(:refused(why)) => ui.text("Not saved. {why}", style: styles.bad)
+    none => ui.label(key_help, style: styles.muted)
+  })
 }
 
 fn form_keys(edit bench: Workbench) {

@@ -6,8 +6,15 @@ const right = "\x1b[C"
 const left = "\x1b[D"
 const escape = "\x1b"
 
+fn pretend_to_store(proposal: Change) -> Text {
+  if proposal.reason == "full" { fail io.error("out", :full) }
+  "level {proposal.after.replay.settings.reorder_level}, {proposal.reason}"
+}
+
 fn render(edit session: ui.Session, edit state: App) -> Text {
-  session.render((edit provider) => with ui.View = edit provider { show(edit state) }).text()
+  session
+    .render((edit provider) => with ui.View = edit provider { show(edit state, pretend_to_store) })
+    .text()
 }
 
 // Returns the text on the screen after these keys, with one space between words.
@@ -100,4 +107,20 @@ test "a long search shows its progress, offers nothing early, and can be cancele
   session.send_keys(escape)
   expect not render(edit session, edit state).contains("levels")
   expect state.bench.form.reorder_level == 4
+}
+
+test "s saves the form's settings with a reason, in which letters aren't commands" {
+  expect screen_after("14squiet 7s\r").ends_with("Saved for review: level 14, quiet 7s")
+  expect screen_after("14s\r{down}").ends_with("q quit")
+  expect screen_after("14s{escape}") == screen_after("14")
+}
+
+test "there's no saving a form that's unchanged or makes no sense" {
+  expect screen_after("s").ends_with("Not saved. The new settings are the same as the old.")
+  expect screen_after("21s").ends_with("Not saved. The reorder level is above the target stock.")
+}
+
+test "a save that fails says so, and keeps the reason" {
+  expect screen_after("14sfull\r").contains("Not saved.")
+  expect screen_after("14sfull\rs!\r").ends_with("Saved for review: level 14, full!")
 }
