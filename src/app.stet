@@ -2,14 +2,14 @@
 import io
 import time
 import ./change { Change }
-import ./ordering { Number }
+import ./ordering { Number, Settings }
 import ./search { Goal, Question, Search }
 import ./workbench { Workbench }
 
 // A search replays about this many days between one frame and the next.
 const days_per_slice = 200_000
 
-pub type Dialog = closed | search(Search) | save
+pub type Dialog = closed | search(Search) | save | quit
 
 pub type Notice = saved(file: Text) | refused(why: Text)
 
@@ -20,6 +20,7 @@ pub data App {
   goal: Goal = 95,
   dialog: Dialog = :closed,
   reason: Text = "",
+  last_saved: Settings? = none,
   notice: Notice? = none,  // It's shown until the next key.
 }
 
@@ -86,5 +87,11 @@ pub fn App.save(edit self, date: time.Date, store: fn(Change) -> Text fails io.E
   }
 
   @notice = :saved(file)
+  @last_saved = proposal.after.replay.settings
   @reason = ""
+}
+
+pub fn App.has_unsaved_change(self) -> Bool {
+  settings = @bench.form.settings() else return true
+  settings != @bench.product.settings and settings != @last_saved
 }

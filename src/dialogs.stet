@@ -61,3 +61,11 @@ pub fn save_dialog(edit app: App, store: fn(Change) -> Text fails io.Error) {
     ui.label("enter save  escape cancel", style: styles.muted)
   })
 }
+
+pub fn quit_dialog(edit app: App) {
+  ui.dialog("quit", "Quit without saving the new settings?", width: width, () => {
+    if ui.is_pressed(:char('y'), help: "quit") { ui.quit() }
+    if ui.is_pressed(:char('n'), help: "go back") or ui.is_pressed(:escape) { app.dialog = :closed }
+    ui.key_help()
+  })
+}

@@ -29,12 +29,15 @@ pub fn show(edit app: App, store: fn(Change) -> Text fails io.Error) {
   if ui.is_pressed(:char('v')) { app.shows_days = not app.shows_days }
   if ui.is_pressed(:char('f')) { app.start_search() }
   if ui.is_pressed(:char('s')) { app.start_saving() }
-  if ui.is_pressed(:char('q')) { ui.quit() }
+  if ui.is_pressed(:char('q')) {
+    if app.has_unsaved_change() { app.dialog = :quit } else { ui.quit() }
+  }
 
   match app.dialog {
     :closed => {}
     :search(running) => dialogs.search_dialog(edit app, running)
     :save => dialogs.save_dialog(edit app, store)
+    :quit => dialogs.quit_dialog(edit app)
   }
 }
 

@@ -124,3 +124,20 @@ test "a save that fails says so, and keeps the reason" {
   expect screen_after("14sfull\r").contains("Not saved.")
   expect screen_after("14sfull\rs!\r").ends_with("Saved for review: level 14, full!")
 }
+
+fn has_quit_after(keys: Str) -> Bool {
+  var state = App { bench: milk_bench() }, session = ui.Session.new((80, 24))
+  session.send_keys(keys)
+  _ = render(edit session, edit state)
+  session.has_quit()
+}
+
+test "q quits at once if nothing would be lost" {
+  expect has_quit_after(each("q", "+-q", "14s\rq"))
+}
+
+test "otherwise it asks first" {
+  keys = each("14q", "21q", "14s\r+q", "14sfull\rq")
+  expect not has_quit_after(keys) and not has_quit_after("{keys}ny")
+  expect has_quit_after("{keys}y")
+}
