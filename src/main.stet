@@ -26,6 +26,9 @@ Options is cli.Cli {
 // How long the program has to finish after a signal such as SIGTERM.
 const time_to_stop = 5s
 
+// Esc and a quick second key are two keys, and the mouse is left free to select text.
+const single_keys = ui.Options { uses_alt: false, uses_mouse: false }
+
 type Unreadable { message: LogLine }
 
 fn load(options: Options) -> Workbench {
@@ -43,7 +46,7 @@ fn load(options: Options) -> Workbench {
 // Takes over the terminal, runs the view until it ends, and then puts the terminal back.
 fn run_on_screen(edit app: App, folder: Path) -> ui.Ending {
   (ending, received) = terminal.full_screen(time_to_stop, screen => with ScreenIo = screen.io() {
-    ui.run(edit app, (edit draft, edit provider) => with ui.View = edit provider {
+    ui.run(edit app, single_keys, (edit draft, edit provider) => with ui.View = edit provider {
       view.show(edit draft, proposal => "{folder.display()}/{archive.save(folder, proposal)}")
     })
   })

@@ -116,3 +116,7 @@ test "whatever fails, an earlier change is kept, and a new one is whole or absen
     }
   })
 }
+
+test "a key straight after Esc isn't lost" with scenarios {
+  with_files(() => press(open_milk(), "f\x1bv", "Day by day"))
+}
