@@ -14,6 +14,7 @@ import ./workbench { Workbench }
 
 const form_width = 37
 const cell_width = 9
+const widest_comparison = 56
 const key_help = "↑↓ field  0-9 ←→ change  [ ] scroll  v view  f find level  s save  q quit"
 
 pub fn show(edit app: App, store: fn(Change) -> Text fails io.Error) {
@@ -113,8 +114,16 @@ table verdict_style(verdict: Verdict) -> Style {
 fn comparison_panel(bench: Workbench) {
   estimated_days = bench.days.count(day => day.was_empty())
   title = "{bench.days.size.with_noun("day", "days")} replayed, {estimated_days} estimated (~)"
+  ui.panel(title, width: :fill, padding: (1, 0), () => {
+    ui.with_size(height: :fixed(Measure.all.size + 1), (columns, _) => {
+      comparison_table(bench, min(columns, widest_comparison))
+    })
+  })
+}
+
+fn comparison_table(bench: Workbench, width: Size) {
   before = bench.before.totals
-  ui.panel(title, width: :fill, padding: (1, 0), () => ui.row(gap: 1, () => {
+  ui.row(width: :fixed(width), gap: 1, () => {
     ui.column(width: :fill, () => {
       ui.label("")
       for measure in Measure.all { ui.label(measure.title) }
@@ -129,7 +138,7 @@ fn comparison_panel(bench: Workbench) {
     } else {
       for heading in ["New", "Change"] { figure_column(heading, _ => styled("–")) }
     }
-  }))
+  })
 }
 
 fn styled(figure: Str) -> (Text, Style) { (figure, styles.of_figure(figure)) }
