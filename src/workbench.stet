@@ -52,6 +52,9 @@ pub fn Workbench.apply(edit self, change: Edit) {
 }
 
 fn Workbench.set_form(edit self, take edited: Form) {
-  @after = edited.settings().map(settings => outcome_of(@product, settings, @days))
+  if edited.settings() != @form.settings() {
+    @after = edited.settings().map(settings => outcome_of(@product, settings, @days))
+  }
+
   @form = edited
 }
