@@ -1,4 +1,5 @@
 // The document that a manager reviews: the change, and all of the evidence for it.
+import printf
 import time
 import unicode
 import ./comparison { Measure }
@@ -47,7 +48,7 @@ fn Change.introduction(self) -> Text {
   reason = if @reason.is_blank() { "none given" } else { @reason.trim() }
   """
     Saved on {@date} (UTC) for a manager's review. It hasn't been applied.
-    Reason: {reason}
+    Reason: {printf.replace_control_chars(reason)}
     A figure with ~ holds estimated demand.
     """
 }

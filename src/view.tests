@@ -141,3 +141,12 @@ test "otherwise it asks first" {
   expect not has_quit_after(keys) and not has_quit_after("{keys}ny")
   expect has_quit_after("{keys}y")
 }
+
+test "a pasted reason can't put extra lines or escape codes in the document" {
+  var state = App { bench: milk_bench() }, session = ui.Session.new((80, 24))
+  session.send_keys("14s")
+  session.send_event(:paste("late\nvan\x1b[2J"))
+  _ = render(edit session, edit state)
+  document = samples.milk_change(14, state.reason).document()
+  expect document.contains("Reason: late van") and not document.contains("\x1b")
+}
