@@ -23,6 +23,10 @@ fn Question.missed_at(self, level: Int) -> Int {
 }
 
 fn Question.most_missed(self) -> Int {
+  // Missing this many still meets the goal, and missing one more doesn't.
+  spec demand = @days.sum(day => day.sold + day.estimated())
+  claim (demand - result - 1) * 100 < demand * @goal <= (demand - result) * 100
+
   @days.sum(day => day.sold + day.estimated()) * (100 - @goal) / 100
 }
 

@@ -56,6 +56,11 @@ pub fn Totals.new(run: Replay) -> Totals {
   claim result.opening + result.delivered
     == result.sold.recorded + result.sold.estimated + result.spoiled + result.closing
 
+  // Estimates are never counted among the recorded sales, nor the other way around.
+  claim result.sold.recorded + result.missed.recorded == run.entries.sum(entry => entry.day.sold)
+  claim result.sold.estimated + result.missed.estimated
+    == run.entries.sum(entry => entry.day.estimated())
+
   entries = run.entries
   Totals {
     days: entries.size,
