@@ -14,3 +14,16 @@
 5. Estimated demand is always marked apart from recorded sales.
 6. The evidence that I see and save is for the settings that are in the form.
 7. Saving never damages or replaces a change that was saved before.
+
+## Other rules
+- A sale that's missed is lost, and isn't made up on a later day.
+- A replay starts with fresh stock and nothing on order. Orders that are still on their way at the end aren't deliveries.
+- The delay is in calendar days, and 0 means the same morning. A shelf life includes the day of arrival.
+- On an empty day, recorded sales are served before estimated demand.
+- An empty day with no stocked day before it gets no estimate, and is marked `?`. One that outsold every comparable day is marked `~0`.
+- A replayed day has an empty shelf if nothing is left when selling ends, before spoilage is thrown out. Average stock is the mean closing stock. The share of demand served is rounded down.
+- Sales rows may be in any order, but a missing or repeated day is refused. A day when the shop was closed needs a row that sold 0.
+- Numbers are whole, and have at most nine digits, so that totals stay exact.
+- A reorder level above the target, or a case of 0, shows no new figures and can't be saved. Nor can unchanged settings. Having no ordering days is allowed.
+- The search's goal starts at 95%, and counts estimated demand.
+- q asks before it drops unsaved settings, and Ctrl-C doesn't.
