@@ -34,7 +34,7 @@ A terminal form for a product's replenishment settings. At each key it replays t
     stet build
     tmp/main sample/yogurt.json sample/yogurt.csv
 
-Use a terminal of at least 80 by 24. Press `f` and Enter to get the screen above, and then `s` and Enter to save it.
+The sample is a made-up shop. Use a terminal of at least 80 by 24. Press `f` and Enter to get the screen above, and then `s` and Enter to save it.
 
 | Key | What it does |
 |-|-|
