@@ -39,3 +39,32 @@ test "old sales are forgotten, but not because of a long outage" {
 test "later sales aren't used, even when there's nothing else" {
   expect history_of([:empty(3), :stocked(50)]).days[0].demand == :unknown
 }
+
+// The model counts days, and doesn't use dates. The history is long enough for days to be
+// forgotten.
+test "matches the estimate that README.md describes" (pattern: List<(u8, Bool)>) {
+  records = List.filled(8, copy pattern.first_items(15)).flat_map(part => part)
+  days = history_of(records.map(((sold, was_empty)) => if was_empty {
+    Sales.empty(sold)
+  } else {
+    Sales.stocked(sold)
+  })).days
+
+  var stocked = List<(Int, Int)>()  // each day's position and sales
+  for today, (sold, was_empty) in records {
+    if not was_empty {
+      stocked.push((today, sold))
+      if stocked.size > 56 { stocked.remove(0) }
+    } else if stocked.is_empty() {
+      expect days[today].demand == :unknown
+    } else {
+      has_weekday = stocked.any(((day, _)) => day % 7 == today % 7)
+      used = stocked.filter(((day, units)) => {
+        (day % 7 == today % 7 or not has_weekday) and units >= sold
+      })
+
+      extra = used.sum(((_, units)) => units - sold).mul_div(1, used.size, :half_up) else 0
+      expect days[today].demand == :estimated(Number(extra))
+    }
+  }
+}

@@ -3,7 +3,7 @@ import csv
 import json { Json }
 import system
 import time { Date }
-import ./history { History }
+import ./history { Day, History }
 import ./ordering { Number, Positive, Settings }
 import ./replay { Shelf }
 
@@ -45,15 +45,59 @@ pub BadDates is Shown {
   }
 }
 
-// A missing day is refused, since it could be a closed shop, an empty shelf or lost data.
-pub fn read_sales(text: Str) -> History {
-  var rows = csv.decode<SalesRow>(text, ',', csv.RecordOptions { trim_cells: true })
-  if rows.is_empty() { fail BadDates.no_days }
-  rows.sort_by(row => row.date)
+fn read_rows(text: Str) -> List<SalesRow> {
+  csv.decode<SalesRow>(text, ',', csv.RecordOptions { trim_cells: true })
+}
 
+pub fn read_sales(text: Str) -> History {
+  claim if succeeds { read_rows(text) returns rows and is_history_of(result, rows) }
+
+  history_from(read_rows(text))
+}
+
+spec fn is_day_of(day: Day, row: SalesRow) -> Bool {
+  day.date == row.date
+    and day.sold == row.sold
+    and (day.demand is :recorded) == (row.shelf_empty is :no)
+}
+
+// No row is dropped, changed or made up.
+spec fn is_history_of(past: History, rows: [SalesRow]) -> Bool {
+  past.days.size == rows.size
+    and (every row in rows {
+      any day in past.days { is_day_of(day, row) }
+    })
+    and every day in past.days {
+      any row in rows { is_day_of(day, row) }
+    }
+}
+
+// A missing day is refused, since it could be a closed shop, an empty shelf or lost data.
+fn history_from(rows: [SalesRow]) -> History {
+  claim if succeeds { not result.days.is_empty() and is_history_of(result, rows) }
+
+  // Rows are only refused for a fault that they have.
+  claim if fails BadDates(problem) {
+    match problem {
+      :no_days => rows.is_empty()
+      :repeated(date) => rows.count(row => row.date == date) > 1
+      :gap_after(date) => (any row in rows { row.date == date })
+        and (any row in rows { time.days_between(date, row.date) > 1 })
+        and every row in rows { time.days_between(date, row.date) != 1 }
+    }
+  }
+
+  if rows.is_empty() { fail BadDates.no_days }
+
+  in_order = rows.sorted_by(row => row.date.day_number())
   var past = History.new()
-  for row in rows {
+  for at, row in in_order {
+    invariant past.days.size == at
+    invariant every i in 0..at { is_day_of(past.days[i], in_order[i]) }
+
     if past.days.last() is some(previous) {
+      proof time.epoch_day_round_trip(previous.date)
+      proof time.epoch_day_round_trip(row.date)
       if previous.date == row.date { fail BadDates.repeated(row.date) }
       if time.days_between(previous.date, row.date) > 1 { fail BadDates.gap_after(previous.date) }
     }

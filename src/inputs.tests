@@ -45,3 +45,9 @@ test "a bad cell is reported with its line" {
   row = each("2026-02-30,1,no", "2026-01-05,-1,no", "2026-01-05,1000000000,no", "2026-01-05,1,")
   expect sales_problem(row).contains("line 2")
 }
+
+test "days are counted across the end of a month or a year, and a leap day" {
+  expect sales_problem("2027-01-01,1,no\n2026-12-31,2,no") == ""
+  expect sales_problem("2027-02-28,1,no\n2027-03-01,2,no") == ""
+  expect sales_problem("2028-02-28,1,no\n2028-03-01,2,no") == "the day after 2028-02-28 has no row"
+}
