@@ -26,13 +26,13 @@ pub data App {
 
 // Returns the first day and the end of a page with room for this many.
 pub fn App.visible_days(self, page: Size) -> (Size, Size) {
-  end = min(@first_day + page, @bench.days.size)
+  end = min(@first_day + page, @bench.past.days.size)
   (max(end - page, 0), end)
 }
 
 pub fn App.scroll(edit self, days: Int, page: Size) {
   (first, _) = @visible_days(page)
-  @first_day = (first + days).clamp(0, max(@bench.days.size - page, 0))
+  @first_day = (first + days).clamp(0, max(@bench.past.days.size - page, 0))
 }
 
 // The search replaces the reorder level, so one that's above the target doesn't stand in its way.
@@ -40,7 +40,7 @@ pub fn App.start_search(edit self) {
   var any_level = copy @bench.form
   any_level.apply(:set_level(0))
   settings = any_level.settings() else return
-  question = Question { shelf: @bench.product.shelf(), settings, days: @bench.days, goal: @goal }
+  question = Question { shelf: @bench.product.shelf(), settings, past: @bench.past, goal: @goal }
   @dialog = :search(Search(question))
   @continue_search()
 }

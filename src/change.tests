@@ -25,8 +25,8 @@ test "the document has the change, its reason and its evidence" {
 }
 
 test "an empty day with nothing to estimate from isn't passed off as recorded" {
-  days = history_of([:empty(2)]).days
-  run = Replay(Shelf { opening_stock: 50, life: none }, daily_settings(), days)
+  past = history_of([:empty(2)])
+  run = Replay(Shelf { opening_stock: 50, life: none }, daily_settings(), past)
   expect squeezed(ledger_table(run))[1] == "Mon 2026-01-05 2 ~? 50 0 0 0 2 0 0 48"
-  expect squeezed(demand_note(days)).has("with nothing to go on (~?) 1")
+  expect squeezed(demand_note(past.days)).has("with nothing to go on (~?) 1")
 }

@@ -29,7 +29,7 @@ pub fn draw(edit frame: Frame, bench: Workbench, first: Size, end: Size) {
   scale = Scale {
     first,
     end,
-    day_width: (days_that_fit(frame.columns) / bench.days.size).clamp(1, widest_day),
+    day_width: (days_that_fit(frame.columns) / bench.past.days.size).clamp(1, widest_day),
     bar_rows,
     peak: max(peak(bench.before), bench.after.map(after => peak(after)) else 0),
   }
@@ -78,7 +78,7 @@ fn mark_for(entry: Entry) -> (Text, Style) {
 fn draw_days(edit frame: Frame, scale: Scale, top: Int, bench: Workbench) {
   frame.put(0, top, "Estimated", styles.estimated)
   for index in scale.first..scale.end {
-    (day, column) = (bench.days[index], scale.column(index))
+    (day, column) = (bench.past.days[index], scale.column(index))
     if day.was_empty() {
       frame.put(column, top, if day.demand is :unknown { "?" } else { "~" }, styles.estimated)
     }

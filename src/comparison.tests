@@ -5,7 +5,7 @@ import ./samples { Sales, daily_settings, history_of }
 // The totals for a shelf that's never refilled, and whose stock lasts three days.
 fn run_down(opening_stock: Number, sales: [Sales]) -> Totals {
   settings = Settings { ..daily_settings(), ordering_days: Set() }
-  Totals(Replay(Shelf { opening_stock, life: 3 }, settings, history_of(sales).days))
+  Totals(Replay(Shelf { opening_stock, life: 3 }, settings, history_of(sales)))
 }
 
 fn figures(totals: Totals) -> Text { Measure.all.map(measure => measure.figure(totals)).join(" ") }

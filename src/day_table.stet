@@ -14,7 +14,7 @@ const columns = [Column.ordered, :delivered, :missed, :spoiled, :closing]
 pub fn show(bench: Workbench, first: Size, end: Size) {
   before = bench.before.replay.entries[first..end]
   ui.row(gap: 2, () => {
-    group("{bench.days[first].date.year}      Demand", () => {
+    group("{bench.past.days[first].date.year}      Demand", () => {
       column("", before, entry => short_date(entry))
       column("Sold", before, entry => "{entry.day.sold}")
       column("Est.", before, entry => estimate_cell(entry.day))

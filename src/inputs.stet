@@ -5,7 +5,7 @@ import system
 import time { Date }
 import ./history { Day, History }
 import ./ordering { Number, Positive, Settings }
-import ./replay { Shelf }
+import ./replay { Replay, Shelf }
 
 pub type Name = Text where is_name(it), "must be one line of text"
 
@@ -106,4 +106,65 @@ fn history_from(rows: [SalesRow]) -> History {
   }
 
   past
+}
+
+spec fn agree_before(a: [SalesRow], b: [SalesRow], today: Date) -> Bool {
+  (every row in a {
+    if time.days_between(row.date, today) > 0 { b.has(row) }
+  })
+    and every row in b {
+      if time.days_between(row.date, today) > 0 { a.has(row) }
+    }
+}
+
+// No hindsight, from the sales rows to the orders: if two files have the same rows before some
+// date, in any order, then the same is ordered on that date, whatever their other rows say.
+pub proof fn orders_ignore_later_rows(
+  a_rows: [SalesRow],
+  a_past: History,
+  a: Replay,
+  b_rows: [SalesRow],
+  b_past: History,
+  b: Replay,
+  i: Size,
+  j: Size,
+) {
+  // This is what `read_sales` and `Replay.new` claim.
+  require is_history_of(a_past, a_rows) and a.is_of(a_past)
+  require is_history_of(b_past, b_rows) and b.is_of(b_past)
+
+  require a.shelf == b.shelf and identical(a.settings, b.settings)
+  require i < a.entries.size and j < b.entries.size
+  require a.entries[i].day.date == b.entries[j].day.date
+  require agree_before(a_rows, b_rows, a.entries[i].day.date)
+
+  claim a.entries[i].ordered == b.entries[j].ordered
+
+  // Each earlier day is in both files, so they start on the same date and match day for day.
+  if i > 0 { day_is_shared(a_rows, a_past, b_rows, b_past, 0, i) }
+  if j > 0 { day_is_shared(b_rows, b_past, a_rows, a_past, 0, j) }
+  prove i == j
+  prove every k in 0..i { a_past.days[k].has_same_record(b_past.days[k]) } by {
+    day_is_shared(a_rows, a_past, b_rows, b_past, k, i)
+  }
+
+  history.estimates_ignore_the_future(a_past, b_past, i)
+  replay.orders_ignore_the_future(a, b, i)
+}
+
+proof fn day_is_shared(
+  a_rows: [SalesRow],
+  a: History,
+  b_rows: [SalesRow],
+  b: History,
+  earlier: Size,
+  today: Size,
+) {
+  require is_history_of(a, a_rows) and is_history_of(b, b_rows)
+  require earlier < today < a.days.size and agree_before(a_rows, b_rows, a.days[today].date)
+
+  claim any day in b.days { day.has_same_record(a.days[earlier]) }
+
+  prove any row in a_rows { is_day_of(a.days[earlier], row) }
+  prove any row in b_rows { is_day_of(a.days[earlier], row) }
 }

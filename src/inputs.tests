@@ -1,5 +1,6 @@
+import random
 import ./ordering { Weekday }
-import ./samples { history_of, milk_csv, milk_json }
+import ./samples { Sales, Shop, history_of, milk_csv, milk_json }
 
 fn sales_problem(rows: Str) -> Text {
   _ = read_sales("date,sold,shelf_empty\n{rows}") catch e { return "{e}" }
@@ -50,4 +51,15 @@ test "days are counted across the end of a month or a year, and a leap day" {
   expect sales_problem("2027-01-01,1,no\n2026-12-31,2,no") == ""
   expect sales_problem("2027-02-28,1,no\n2027-03-01,2,no") == ""
   expect sales_problem("2028-02-28,1,no\n2028-03-01,2,no") == "the day after 2028-02-28 has no row"
+}
+
+test "a history that's written out in any order reads back the same" (shop: Shop, seed: u32) {
+  past = history_of([Sales.empty(1)] + shop.sales())
+  var rows = past.days.map(day => {
+    "{day.date},{day.sold},{if day.was_empty() { "yes" } else { "no" }}"
+  })
+
+  var rng = random.new(seed)
+  rng.shuffle(edit rows)
+  expect read_sales("date,sold,shelf_empty\n{rows.join("\n")}").days == past.days
 }

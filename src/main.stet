@@ -40,7 +40,7 @@ fn load(options: Options) -> Workbench {
     fail Unreadable { message: "can't read the sales: {e}" }
   }
 
-  Workbench(product, past.days)
+  Workbench(product, past)
 }
 
 // Takes over the terminal, runs the view until it ends, and then puts the terminal back.

@@ -2,7 +2,8 @@
 //
 // Each day runs in this order: the order is placed, the delivery arrives, customers buy the oldest
 // stock first, and whatever has reached the end of its shelf life is thrown out.
-import ./history { Day }
+import time
+import ./history { Day, History }
 import ./ordering { Number, Positive, Settings, weekday_of }
 
 // The facts about a product that no setting changes.
@@ -30,6 +31,9 @@ pub type Replay {
   pub readonly settings: Settings,
   pub readonly entries: List<Entry> = [],
 }
+  // There's one entry for each date, so delays and shelf lives can be counted in entries.
+  claim every i, entry in @entries { time.days_between(@entries[0].day.date, entry.day.date) == i }
+
   // Each entry follows from the ones before it and its own day.
   claim every i, entry in @entries {
     entry == next_entry(@shelf, @settings, @entries[..i], entry.day)
@@ -81,17 +85,24 @@ pub type Replay {
         < @settings.target_stock + @settings.case_size
   }
 
-pub fn Replay.new(shelf: Shelf, settings: Settings, days: [Day]) -> Replay {
+pub spec fn Replay.is_of(self, past: History) -> Bool {
+  @entries.size == past.days.size and every i, day in past.days { @entries[i].day == day }
+}
+
+pub fn Replay.new(shelf: Shelf, settings: Settings, past: History) -> Replay {
   claim result.shelf == shelf and identical(result.settings, settings)
-  claim result.entries.size == days.size
-  claim every i, day in days { result.entries[i].day == day }
+  claim result.is_of(past)
 
   var replay = Replay { shelf, settings }
-  for day in days { replay.add(day) }
+  for day in past.days { replay.add(day) }
   replay
 }
 
 fn Replay.add(edit self, day: Day) {
+  proved require if @entries.last() is some(last) {
+    time.days_between(last.day.date, day.date) == 1
+  }
+
   claim @entries == old @entries + [next_entry(@shelf, @settings, old @entries, day)]
 
   @entries.push(next_entry(@shelf, @settings, @entries, day))
@@ -134,6 +145,14 @@ fn expired(shelf: Shelf, earlier: [Entry], delivered_so_far: Size, unsold: Size)
   expiring = earlier.get(earlier.size + 1 - life) else return 0
   still_good = delivered_so_far - expiring.delivered_so_far
   max(unsold - still_good, 0)
+}
+
+// An order arrives whole on the date that its delay gives.
+pub proof fn orders_arrive_on_time(run: Replay, placed: Entry, later: Entry) {
+  require run.entries.has(placed) and run.entries.has(later)
+  require time.days_between(placed.day.date, later.day.date) == run.settings.delivery_delay
+
+  claim later.delivered == placed.ordered
 }
 
 // No hindsight: if two histories agree before some day, then so do their ledgers, and so does the

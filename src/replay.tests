@@ -1,7 +1,7 @@
 import ./samples { Sales, Shop, daily_settings, history_of, steady }
 
 fn ledger(shelf: Shelf, settings: Settings, sales: [Sales]) -> List<Entry> {
-  Replay.new(shelf, settings, history_of(sales).days).entries
+  Replay.new(shelf, settings, history_of(sales)).entries
 }
 
 test "a week worked out by hand" {
@@ -33,7 +33,7 @@ test "matches a model that follows each unit and each order" (shop: Shop) {
   (shelf, settings) = (shop.shelf(), shop.settings())
   var arrivals = List.filled(shelf.opening_stock, 0)  // the day that each unit on the shelf came
   var due = List<Int>()                               // the day that each unit on order will come
-  for today, entry in Replay.new(shelf, settings, shop.days()).entries {
+  for today, entry in Replay.new(shelf, settings, shop.past()).entries {
     var ordered = 0
     is_day_off = shop.days_off.any(weekday => Int(weekday) == today % 7)
     if not is_day_off and arrivals.size + due.size <= settings.reorder_level {

@@ -1,7 +1,7 @@
 // Values that several modules' tests start from.
 import time { Date }
 import ./change { Change }
-import ./history { Day, History }
+import ./history { History }
 import ./inputs
 import ./ordering { Number, Positive, Settings, Weekday }
 import ./replay { Shelf }
@@ -79,7 +79,7 @@ pub fn Shop.sales(self) -> List<Sales> {
   sales + sales + sales
 }
 
-pub fn Shop.days(self) -> List<Day> { history_of(@sales()).days }
+pub fn Shop.past(self) -> History { history_of(@sales()) }
 
 pub const milk_json =
   `{"name": "Milk 1 L", "opening_stock": 12, "shelf_life_days": 4, "settings": {`
@@ -102,7 +102,7 @@ pub const milk_csv = """
 pub fn milk_bench() -> Workbench {
   product = inputs.read_product(milk_json) catch _ { panic("the sample is valid") }
   past = inputs.read_sales(milk_csv) catch _ { panic("the sample is valid") }
-  Workbench(product, past.days)
+  Workbench(product, past)
 }
 
 pub fn milk_change(reorder_level: Number, reason: Str) -> Change {

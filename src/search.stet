@@ -3,7 +3,7 @@
 // Every level is tried, from 0 up. Bisecting would be wrong, since a higher level can miss more: it
 // moves every later order, and leaves older stock to spoil. The search runs in slices, so that the
 // screen stays alive.
-import ./history { Day }
+import ./history { History }
 import ./ordering { Number, Settings }
 import ./replay { Replay, Shelf }
 import ./totals { Totals }
@@ -12,10 +12,10 @@ import ./totals { Totals }
 pub type Goal = Int where 1 <= it <= 100
 
 // The search ignores the reorder level in these settings, and keeps the rest.
-pub data Question { shelf: Shelf, settings: Settings, days: Frozen<List<Day>>, goal: Goal }
+pub data Question { shelf: Shelf, settings: Settings, past: Frozen<History>, goal: Goal }
 
 fn Question.replay_at(self, level: Int) -> Replay {
-  Replay(@shelf, Settings { ..@settings, reorder_level: Number(level) }, @days)
+  Replay(@shelf, Settings { ..@settings, reorder_level: Number(level) }, @past)
 }
 
 fn Question.missed_at(self, level: Int) -> Int {
@@ -24,10 +24,10 @@ fn Question.missed_at(self, level: Int) -> Int {
 
 fn Question.most_missed(self) -> Int {
   // Missing this many still meets the goal, and missing one more doesn't.
-  spec demand = @days.sum(day => day.sold + day.estimated())
+  spec demand = @past.days.sum(day => day.sold + day.estimated())
   claim (demand - result - 1) * 100 < demand * @goal <= (demand - result) * 100
 
-  @days.sum(day => day.sold + day.estimated()) * (100 - @goal) / 100
+  @past.days.sum(day => day.sold + day.estimated()) * (100 - @goal) / 100
 }
 
 pub type Search {
@@ -72,7 +72,7 @@ pub fn Search.best_totals(self) -> Totals { Totals(@question.replay_at(@best_lev
 
 // Tries more levels, until it has replayed about this many days.
 pub fn Search.advance(edit self, days: Size) {
-  for _ in 0..=days / (@question.days.size + 1) {
+  for _ in 0..=days / (@question.past.days.size + 1) {
     if @is_done() { return }
     @try_next_level()
   }

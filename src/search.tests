@@ -11,7 +11,7 @@ fn steady_question(opening_stock: Number, goal: Goal) -> Question {
   Question {
     shelf: Shelf { opening_stock, life: none },
     settings: Settings { ..daily_settings(), case_size: 1, delivery_delay: 1 },
-    days: Frozen.of(history_of(steady(20, 5)).days),
+    past: Frozen.of(history_of(steady(20, 5))),
     goal,
   }
 }
@@ -37,14 +37,14 @@ test "matches a look at every level" (shop: Shop, goal: Goal) {
   var served = List<Int>()
   for level in 0..=shop.settings().target_stock {
     settings = Settings { ..shop.settings(), reorder_level: level }
-    served.push(Totals(Replay(shop.shelf(), settings, shop.days())).served_tenths())
+    served.push(Totals(Replay(shop.shelf(), settings, shop.past())).served_tenths())
   }
 
   lowest = served.find_where(tenths => tenths >= goal * 10)
   search = finished(Question {
     shelf: shop.shelf(),
     settings: shop.settings(),
-    days: Frozen.of(shop.days()),
+    past: Frozen.of(shop.past()),
     goal,
   })
 

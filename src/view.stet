@@ -112,8 +112,8 @@ table verdict_style(verdict: Verdict) -> Style {
 }
 
 fn comparison_panel(bench: Workbench) {
-  estimated_days = bench.days.count(day => day.was_empty())
-  title = "{bench.days.size.with_noun("day", "days")} replayed, {estimated_days} estimated (~)"
+  estimated_days = bench.past.days.count(day => day.was_empty())
+  title = "{bench.past.days.size.with_noun("day", "days")} replayed, {estimated_days} estimated (~)"
   ui.panel(title, width: :fill, padding: (1, 0), () => {
     ui.with_size(height: :fixed(Measure.all.size + 1), (columns, _) => {
       comparison_table(bench, min(columns, widest_comparison))
@@ -173,7 +173,7 @@ fn days_panel(edit app: App) {
 fn page_of_days(edit app: App, page: Size) -> (Size, Size) {
   if ui.is_pressed(:char('[')) or ui.is_pressed(:page_up) { app.scroll(-page, page) }
   if ui.is_pressed(:char(']')) or ui.is_pressed(:page_down) { app.scroll(page, page) }
-  if ui.is_pressed(:home) { app.scroll(-app.bench.days.size, page) }
-  if ui.is_pressed(:end) { app.scroll(app.bench.days.size, page) }
+  if ui.is_pressed(:home) { app.scroll(-app.bench.past.days.size, page) }
+  if ui.is_pressed(:end) { app.scroll(app.bench.past.days.size, page) }
   app.visible_days(page)
 }

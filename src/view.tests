@@ -57,7 +57,7 @@ test "any keys can be pressed on a screen of any size" (columns: u8, rows: u8, c
 }
 
 test "the chart scrolls a page at a time, and stops at each end" {
-  long = Workbench(milk_bench().product, samples.history_of(samples.steady(150, 3)).days)
+  long = Workbench(milk_bench().product, samples.history_of(samples.steady(150, 3)))
   var state = App { bench: long }, session = ui.Session.new((80, 24))
   for (keys, first) in [
     ("]", 65),

@@ -1,6 +1,6 @@
 // The form, with the replays of the old and the new settings kept in step with it.
 import ./form { Edit, Form }
-import ./history { Day }
+import ./history { History }
 import ./inputs { Product }
 import ./ordering { Settings }
 import ./replay { Replay }
@@ -9,40 +9,44 @@ import ./totals { Totals }
 pub type Outcome { pub readonly replay: Replay, pub readonly totals: Totals }
   claim @totals == Totals(@replay)
 
-spec fn is_outcome_of(outcome: Outcome, product: Product, settings: Settings, days: [Day]) -> Bool {
+spec fn is_outcome_of(
+  outcome: Outcome,
+  product: Product,
+  settings: Settings,
+  past: History,
+) -> Bool {
   outcome.replay.shelf == product.shelf()
     and outcome.replay.settings == settings
-    and outcome.replay.entries.size == days.size
-    and every i, day in days { outcome.replay.entries[i].day == day }
+    and outcome.replay.is_of(past)
 }
 
-fn outcome_of(product: Product, settings: Settings, days: [Day]) -> Frozen<Outcome> {
-  claim is_outcome_of(result, product, settings, days)
+fn outcome_of(product: Product, settings: Settings, past: History) -> Frozen<Outcome> {
+  claim is_outcome_of(result, product, settings, past)
 
-  run = Replay(product.shelf(), settings, days)
+  run = Replay(product.shelf(), settings, past)
   Frozen.of(Outcome { totals: Totals(run), replay: run })
 }
 
 // The long lists are frozen, because the event loop copies its state at every key.
 pub type Workbench {
   pub readonly product: Product,
-  pub readonly days: Frozen<List<Day>>,
+  pub readonly past: Frozen<History>,
   pub readonly form: Form,
   pub readonly before: Frozen<Outcome>,
   pub readonly after: Frozen<Outcome>?,
 }
   // Both sides replay the same history, and the new side is never out of date.
-  claim is_outcome_of(@before, @product, @product.settings, @days)
+  claim is_outcome_of(@before, @product, @product.settings, @past)
   claim (@after is none) == (@form.settings() is none)
   claim if @after is some(after) and @form.settings() is some(settings) {
-    is_outcome_of(after, @product, settings, @days)
+    is_outcome_of(after, @product, settings, @past)
   }
 
-pub fn Workbench.new(product: Product, take days: List<Day>) -> Workbench {
-  require not days.is_empty()
+pub fn Workbench.new(product: Product, take past: History) -> Workbench {
+  require not past.days.is_empty()
 
-  before = outcome_of(product, product.settings, days)
-  Workbench { product, days: Frozen.of(days), form: Form(product.settings), before, after: before }
+  before = outcome_of(product, product.settings, past)
+  Workbench { product, past: Frozen.of(past), form: Form(product.settings), before, after: before }
 }
 
 pub fn Workbench.apply(edit self, change: Edit) {
@@ -53,7 +57,7 @@ pub fn Workbench.apply(edit self, change: Edit) {
 
 fn Workbench.set_form(edit self, take edited: Form) {
   if edited.settings() != @form.settings() {
-    @after = edited.settings().map(settings => outcome_of(@product, settings, @days))
+    @after = edited.settings().map(settings => outcome_of(@product, settings, @past))
   }
 
   @form = edited
