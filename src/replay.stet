@@ -2,6 +2,8 @@
 //
 // Each day runs in this order: the order is placed, the delivery arrives, customers buy the oldest
 // stock first, and whatever has reached the end of its shelf life is thrown out.
+part shelf_life
+
 import time
 import ./history { Day, History }
 import ./ordering { Number, Positive, Settings, weekday_of }
@@ -75,6 +77,22 @@ pub type Replay {
     entry.on_order
       == @entries[..i].sum(earlier => earlier.ordered)
         - @entries[..i].sum(earlier => earlier.delivered)
+  }
+
+  // Unsold stock is kept overnight as far as the deliveries that are still good account for it.
+  // shelf_life.stet proves what that means for each unit.
+  claim every i, entry in @entries {
+    entry.delivered_so_far == @entries[..i + 1].sum(earlier => earlier.delivered)
+  }
+  claim every i, entry in @entries {
+    if @shelf.life is some(life) and life <= i + 1 {
+      entry.closing == min(
+        entry.closing + entry.spoiled,
+        entry.delivered_so_far - @entries[i + 1 - life].delivered_so_far,
+      )
+    } else {
+      entry.spoiled == 0
+    }
   }
 
   // The supplier never has to split a case, and orders never pile up a case beyond the target.
