@@ -2,9 +2,10 @@
 import io
 import time
 import ./change { Change }
-import ./ordering { Number, Settings }
+import ./form { Edit }
+import ./ordering { Settings }
 import ./search { Goal, Question, Search }
-import ./workbench { Workbench }
+import ./workbench { Workbench, is_outcome_of }
 
 // A search replays about this many days between one frame and the next.
 const days_per_slice = 200_000
@@ -13,16 +14,44 @@ pub type Dialog = closed | search(Search) | save | quit
 
 pub type Notice = saved(file: Text) | refused(why: Text)
 
-pub data App {
-  bench: Workbench,
+pub type App {
+  pub readonly bench: Workbench,
+  pub readonly goal: Goal = 95,
+  pub readonly dialog: Dialog = :closed,
+  pub shows_days: Bool = false,
+  pub reason: Text = "",
+  pub notice: Notice? = none,  // It's shown until the next key.
   first_day: Size = 0,
-  shows_days: Bool = false,
-  goal: Goal = 95,
-  dialog: Dialog = :closed,
-  reason: Text = "",
   last_saved: Settings? = none,
-  notice: Notice? = none,  // It's shown until the next key.
 }
+  // A search that's on the screen is always about the form that's behind it.
+  claim if @dialog is :search(running) {
+    running.question.shelf == @bench.product.shelf()
+      and identical(running.question.past, @bench.past)
+      and @bench.form.holds_all_but_level(running.question.settings)
+      and running.question.goal == @goal
+  }
+
+  // A reason is only asked for when there's a change to save.
+  claim if @dialog is :save {
+    @bench.form.settings() is some(settings) and settings != @bench.product.settings
+  }
+
+pub fn App.new(take bench: Workbench) -> App {
+  claim identical(result.bench, bench)
+
+  App { bench }
+}
+
+// A dialog is about the form as it was, so an edit closes it.
+pub fn App.apply(edit self, change: Edit) {
+  @dialog = :closed
+  @bench.apply(change)
+}
+
+pub fn App.close_dialog(edit self) { @dialog = :closed }
+
+pub fn App.confirm_quitting(edit self) { @dialog = :quit }
 
 // Returns the first day and the end of a page with room for this many.
 pub fn App.visible_days(self, page: Size) -> (Size, Size) {
@@ -37,6 +66,9 @@ pub fn App.scroll(edit self, days: Int, page: Size) {
 
 // The search replaces the reorder level, so one that's above the target doesn't stand in its way.
 pub fn App.start_search(edit self) {
+  claim identical(@bench, old @bench)
+  claim @bench.form.case_size == 0 or @dialog is :search(_)
+
   var any_level = copy @bench.form
   any_level.apply(:set_level(0))
   settings = any_level.settings() else return
@@ -50,16 +82,26 @@ pub fn App.continue_search(edit self) {
 }
 
 pub fn App.change_goal(edit self, step: Int) {
-  @goal = Goal.of(@goal + step) else return
+  goal = Goal.of(@goal + step) else return
+  @dialog = :closed
+  @goal = goal
   @start_search()
 }
 
-pub fn App.use_level(edit self, level: Number) {
-  @bench.apply(:set_level(level))
-  @dialog = :closed
+pub fn App.use_found_level(edit self) {
+  // The form then has the very settings whose results the search showed.
+  claim if old @dialog is :search(found) and found.is_done() {
+    @bench.form.reorder_level == found.best_level
+      and @bench.form.holds_all_but_level(found.question.settings)
+  }
+
+  if @dialog is :search(found) and found.is_done() { @apply(:set_level(found.best_level)) }
 }
 
 pub fn App.start_saving(edit self) {
+  claim (@dialog is :save)
+    == (@bench.form.settings() is some(settings) and settings != @bench.product.settings)
+
   if @bench.form.problem() is some(problem) {
     @notice = :refused(problem.message)
   } else if @bench.form.settings() == @bench.product.settings {
@@ -69,8 +111,31 @@ pub fn App.start_saving(edit self) {
   }
 }
 
+spec fn is_change_on(proposal: Change, bench: Workbench) -> Bool {
+  proposal.product_name == bench.product.name
+    and is_outcome_of(proposal.before, bench.product, bench.product.settings, bench.past)
+    and is_outcome_of(proposal.after, bench.product, proposal.after.replay.settings, bench.past)
+    and bench.form.holds(proposal.after.replay.settings)
+}
+
+// A claim can't name the calls of `store`, so they all go through here.
+fn hand_over(proposal: Change, store: fn(Change) -> Text fails io.Error) -> Text { store(proposal) }
+
 // `store` returns where it put the change. After a failure, the reason is kept for another try.
 pub fn App.save(edit self, date: time.Date, store: fn(Change) -> Text fails io.Error) {
+  claim before hand_over(given, _) {
+    is_change_on(given, old @bench) and given.reason == old @reason and given.date == date
+  }
+
+  claim hand_over.calls.size == 1
+
+  // The settings only count as saved once they have been.
+  claim if hand_over returned _ {
+    @notice is some(:saved(_)) and @last_saved is some(settings) and @bench.form.holds(settings)
+  } else {
+    @notice is some(:refused(_)) and @last_saved == old @last_saved and @reason == old @reason
+  }
+
   after = @bench.after else panic("the dialog only opens on a valid form")
   proposal = Change {
     product_name: @bench.product.name,
@@ -81,7 +146,7 @@ pub fn App.save(edit self, date: time.Date, store: fn(Change) -> Text fails io.E
   }
 
   @dialog = :closed
-  file = store(proposal) catch e {
+  file = hand_over(proposal, store) catch e {
     @notice = :refused("{e}")
     return
   }

@@ -15,7 +15,7 @@ pub fn search_dialog(edit app: App, running: Search) {
     ui.label("Goal: serve at least ◂ {running.question.goal}% ▸ of demand")
     if running.is_done() {
       search_result(running)
-      if ui.is_pressed(:enter, help: "use it") { app.use_level(running.best_level) }
+      if ui.is_pressed(:enter, help: "use it") { app.use_found_level() }
     } else {
       levels = running.question.settings.target_stock + 1
       ui.label("Tried {running.levels_tried} of {levels} levels")
@@ -25,7 +25,7 @@ pub fn search_dialog(edit app: App, running: Search) {
 
     if ui.is_pressed(:left, help: "lower") { app.change_goal(-1) }
     if ui.is_pressed(:right, help: "higher") { app.change_goal(1) }
-    if ui.is_pressed(:escape, help: "cancel") { app.dialog = :closed }
+    if ui.is_pressed(:escape, help: "cancel") { app.close_dialog() }
     ui.key_help()
   })
 }
@@ -57,7 +57,7 @@ pub fn save_dialog(edit app: App, store: fn(Change) -> Text fails io.Error) {
       app.save(time.date(Clock.now()), store)
     }
 
-    if ui.is_pressed(:escape) { app.dialog = :closed }
+    if ui.is_pressed(:escape) { app.close_dialog() }
     ui.label("enter save  escape cancel", style: styles.muted)
   })
 }
@@ -65,7 +65,7 @@ pub fn save_dialog(edit app: App, store: fn(Change) -> Text fails io.Error) {
 pub fn quit_dialog(edit app: App) {
   ui.dialog("quit", "Quit without saving the new settings?", width: width, () => {
     if ui.is_pressed(:char('y'), help: "quit") { ui.quit() }
-    if ui.is_pressed(:char('n'), help: "go back") or ui.is_pressed(:escape) { app.dialog = :closed }
+    if ui.is_pressed(:char('n'), help: "go back") or ui.is_pressed(:escape) { app.close_dialog() }
     ui.key_help()
   })
 }

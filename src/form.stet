@@ -25,7 +25,21 @@ pub type Form {
   pub readonly is_typing: Bool = false,
 }
 
+// Whether these are the settings in the form, leaving aside the reorder level.
+pub spec fn Form.holds_all_but_level(self, settings: Settings) -> Bool {
+  settings.target_stock == @target_stock
+    and settings.case_size == @case_size
+    and settings.delivery_delay == @delivery_delay
+    and settings.ordering_days == @ordering_days
+}
+
+pub spec fn Form.holds(self, settings: Settings) -> Bool {
+  settings.reorder_level == @reorder_level and @holds_all_but_level(settings)
+}
+
 pub fn Form.new(settings: Settings) -> Form {
+  claim result.holds(settings)
+
   Form {
     reorder_level: settings.reorder_level,
     target_stock: settings.target_stock,
@@ -42,6 +56,9 @@ pub fn Form.problem(self) -> Problem? {
 }
 
 pub fn Form.settings(self) -> Settings? {
+  claim (result is none) == (@case_size == 0 or @reorder_level > @target_stock)
+  claim if result is some(settings) { @holds(settings) }
+
   if @problem() is not none { return none }
   Settings {
     reorder_level: @reorder_level,

@@ -23,6 +23,8 @@ pub data Product {
 Product is Json
 
 pub fn Product.shelf(self) -> Shelf {
+  claim result.opening_stock == @opening_stock and result.life == @shelf_life_days
+
   Shelf { opening_stock: @opening_stock, life: @shelf_life_days }
 }
 

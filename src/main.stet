@@ -59,7 +59,7 @@ fn run_on_screen(edit app: App, folder: Path) -> ui.Ending {
 fn main() -> u8 {
   options = cli.read<Options>("workbench") catch e { return cli.report(e) }
   bench = load(options) catch e { return io.report(1, "workbench: {e.message}") }
-  var app = App { bench }
+  var app = App(bench)
   folder: Path = options.out?.path() else "changes"
   ending = run_on_screen(edit app, folder) catch e {
     return io.report(1, "workbench: can't use the terminal: {e}")

@@ -73,7 +73,7 @@ test "the terminal is put back after SIGTERM"
       Terminal = FakeTerminal.new() {
   run_as_written()  // If the signal were lost, the program would rightly keep running.
   Signals.after(1s, :term)
-  var state = App { bench: milk_bench() }
+  var state = App(milk_bench())
   _ = run_on_screen(edit state, "changes")
   expect Terminal.mode is :normal and Signals.exit_signal == :term
 }

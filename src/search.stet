@@ -15,6 +15,9 @@ pub type Goal = Int where 1 <= it <= 100
 pub data Question { shelf: Shelf, settings: Settings, past: Frozen<History>, goal: Goal }
 
 fn Question.replay_at(self, level: Int) -> Replay {
+  claim result.shelf == @shelf and result.is_of(@past) and result.settings.reorder_level == level
+  claim identical(Settings { ..result.settings, reorder_level: @settings.reorder_level }, @settings)
+
   Replay(@shelf, Settings { ..@settings, reorder_level: Number(level) }, @past)
 }
 
@@ -48,6 +51,8 @@ pub type Search {
   }
 
 pub fn Search.new(question: Question) -> Search {
+  claim identical(result.question, question)
+
   Search {
     question,
     levels_tried: 1,
@@ -72,6 +77,8 @@ pub fn Search.best_totals(self) -> Totals { Totals(@question.replay_at(@best_lev
 
 // Tries more levels, until it has replayed about this many days.
 pub fn Search.advance(edit self, days: Size) {
+  claim identical(@question, old @question)
+
   for _ in 0..=days / (@question.past.days.size + 1) {
     if @is_done() { return }
     @try_next_level()

@@ -26,12 +26,12 @@ pub fn show(edit app: App, store: fn(Change) -> Text fails io.Error) {
   if app.shows_days { days_panel(edit app) } else { chart_panel(edit app) }
   status_line(edit app)
 
-  form_keys(edit app.bench)
+  form_keys(edit app)
   if ui.is_pressed(:char('v')) { app.shows_days = not app.shows_days }
   if ui.is_pressed(:char('f')) { app.start_search() }
   if ui.is_pressed(:char('s')) { app.start_saving() }
   if ui.is_pressed(:char('q')) {
-    if app.has_unsaved_change() { app.dialog = :quit } else { ui.quit() }
+    if app.has_unsaved_change() { app.confirm_quitting() } else { ui.quit() }
   }
 
   match app.dialog {
@@ -55,17 +55,15 @@ fn status_line(edit app: App) {
   })
 }
 
-fn form_keys(edit bench: Workbench) {
-  if ui.is_pressed(:up) or ui.is_pressed(:tab, mods: :shift) { bench.apply(:previous_field) }
-  if ui.is_pressed(:down) or ui.is_pressed(:tab) or ui.is_pressed(:enter) {
-    bench.apply(:next_field)
-  }
+fn form_keys(edit app: App) {
+  if ui.is_pressed(:up) or ui.is_pressed(:tab, mods: :shift) { app.apply(:previous_field) }
+  if ui.is_pressed(:down) or ui.is_pressed(:tab) or ui.is_pressed(:enter) { app.apply(:next_field) }
 
-  if ui.is_pressed(:left) or ui.is_pressed(:char('-')) { bench.apply(:decrease) }
-  if ui.is_pressed(:right) or ui.is_pressed(:char('+')) { bench.apply(:increase) }
-  if ui.is_pressed(:backspace) { bench.apply(:erase) }
+  if ui.is_pressed(:left) or ui.is_pressed(:char('-')) { app.apply(:decrease) }
+  if ui.is_pressed(:right) or ui.is_pressed(:char('+')) { app.apply(:increase) }
+  if ui.is_pressed(:backspace) { app.apply(:erase) }
   for digit, char in "0123456789".char_list() {
-    if ui.is_pressed(:char(char)) { bench.apply(:digit(Digit(digit))) }
+    if ui.is_pressed(:char(char)) { app.apply(:digit(Digit(digit))) }
   }
 }
 

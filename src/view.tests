@@ -19,7 +19,7 @@ fn render(edit session: ui.Session, edit state: App) -> Text {
 
 // Returns the text on the screen after these keys, with one space between words.
 fn screen_after(keys: Str) -> Text {
-  var state = App { bench: milk_bench() }, session = ui.Session.new((80, 24))
+  var state = App(milk_bench()), session = ui.Session.new((80, 24))
   session.send_keys(keys)
   render(edit session, edit state).words().list().join(" ")
 }
@@ -47,7 +47,7 @@ test "settings that make no sense show why, and no figures" {
 }
 
 test "any keys can be pressed on a screen of any size" (columns: u8, rows: u8, choices: List<u8>) {
-  var state = App { bench: milk_bench() }, session = ui.Session.new((Int(columns), Int(rows)))
+  var state = App(milk_bench()), session = ui.Session.new((Int(columns), Int(rows)))
   _ = render(edit session, edit state)
   for choice in choices {
     events = session.active_events()
@@ -58,7 +58,7 @@ test "any keys can be pressed on a screen of any size" (columns: u8, rows: u8, c
 
 test "the chart scrolls a page at a time, and stops at each end" {
   long = Workbench(milk_bench().product, samples.history_of(samples.steady(150, 3)))
-  var state = App { bench: long }, session = ui.Session.new((80, 24))
+  var state = App(long), session = ui.Session.new((80, 24))
   for (keys, first) in [
     ("]", 65),
     ("]]", 85),
@@ -86,6 +86,17 @@ test "f finds a level, which Enter uses and Esc doesn't" {
   expect screen_after("f{escape}") == screen_after("")
 }
 
+test "the search is of the form's settings, and its figures are the ones that the form then shows" {
+  keys = "\t\t\t0f"  // With no delay, a lower level will do.
+  expect screen_after(keys).contains("The lowest level that does is 11.")
+  expect screen_after(keys).contains("Average stock 10.7")
+  expect screen_after("{keys}\r").contains("Average stock 6.8 10.7")
+}
+
+test "the form can't be edited behind a dialog" {
+  expect screen_after("14{each("f", "s", "q")}7+{down}{escape}") == screen_after("14")
+}
+
 test "the arrows change the goal, and the search runs again" {
   expect screen_after("f{left.repeat(40)}").contains("The lowest level that does is 0.")
   expect screen_after("f{right.repeat(9)}").contains("◂ 100% ▸")
@@ -96,7 +107,7 @@ test "the search says when no level is enough, even if the form's is above the t
 }
 
 test "a long search shows its progress, offers nothing early, and can be canceled" {
-  var state = App { bench: milk_bench() }, session = ui.Session.new((80, 24))
+  var state = App(milk_bench()), session = ui.Session.new((80, 24))
   session.send_keys("\t999999999\t\t30f\r")
   first = render(edit session, edit state)
   expect first.contains("of 1000000000 levels")
@@ -126,7 +137,7 @@ test "a save that fails says so, and keeps the reason" {
 }
 
 fn has_quit_after(keys: Str) -> Bool {
-  var state = App { bench: milk_bench() }, session = ui.Session.new((80, 24))
+  var state = App(milk_bench()), session = ui.Session.new((80, 24))
   session.send_keys(keys)
   _ = render(edit session, edit state)
   session.has_quit()
@@ -143,7 +154,7 @@ test "otherwise it asks first" {
 }
 
 test "a pasted reason can't put extra lines or escape codes in the document" {
-  var state = App { bench: milk_bench() }, session = ui.Session.new((80, 24))
+  var state = App(milk_bench()), session = ui.Session.new((80, 24))
   session.send_keys("14s")
   session.send_event(:paste("late\nvan\x1b[2J"))
   _ = render(edit session, edit state)

@@ -9,7 +9,7 @@ import ./totals { Totals }
 pub type Outcome { pub readonly replay: Replay, pub readonly totals: Totals }
   claim @totals == Totals(@replay)
 
-spec fn is_outcome_of(
+pub spec fn is_outcome_of(
   outcome: Outcome,
   product: Product,
   settings: Settings,
@@ -45,11 +45,21 @@ pub type Workbench {
 pub fn Workbench.new(product: Product, take past: History) -> Workbench {
   require not past.days.is_empty()
 
+  claim identical(result.product, product) and identical(result.past, past)
+  claim result.form.holds(product.settings)
+
   before = outcome_of(product, product.settings, past)
   Workbench { product, past: Frozen.of(past), form: Form(product.settings), before, after: before }
 }
 
 pub fn Workbench.apply(edit self, change: Edit) {
+  claim identical(@product, old @product) and identical(@past, old @past)
+  claim if change is :set_level(level) {
+    @form.reorder_level == level and every settings: Settings {
+      @form.holds_all_but_level(settings) == (old @form).holds_all_but_level(settings)
+    }
+  }
+
   var edited = @form
   edited.apply(change)
   @set_form(edited)
