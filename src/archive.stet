@@ -8,6 +8,10 @@ const longest_stem = 40
 pub fn save(folder: Path, proposal: Change) -> Text {
   claim never uses files except [io.make_folders, io.save_new]
   claim if succeeds { io.save_new returned _ }
+  claim before io.save_new(_, contents) { contents == proposal.document().bytes }
+
+  // One save makes one file.
+  claim before io.save_new(_, _) { not io.save_new returned _ }
 
   document = proposal.document()
   io.make_folders(folder)

@@ -12,6 +12,9 @@ import ./inputs
 import ./view
 import ./workbench { Workbench }
 
+// Nothing else in the program can write a file, so nothing can damage a saved change.
+claim never uses files except [io.read_text, archive.save]
+
 // Replays a product's past demand under its old and new reorder settings.
 data Options {
   product: cli.File,  // a JSON file with the product and its current settings
@@ -32,6 +35,14 @@ const single_keys = ui.Options { uses_alt: false, uses_mouse: false }
 type Unreadable { message: LogLine }
 
 fn load(options: Options) -> Workbench {
+  claim if succeeds {
+    last inputs.read_product returned product and identical(result.product, product)
+  }
+
+  claim if succeeds {
+    last inputs.read_sales returned past and identical(result.past, past)
+  }
+
   product = inputs.read_product(io.read_text(options.product.path())) catch e {
     fail Unreadable { message: "can't read the product: {e}" }
   }
