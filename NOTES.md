@@ -20,7 +20,8 @@
 - A replay starts with fresh stock and nothing on order. Orders that are still on their way at the end aren't deliveries.
 - The delay is in calendar days, and 0 means the same morning. A shelf life includes the day of arrival.
 - On an empty day, recorded sales are served before estimated demand.
-- An empty day with no stocked day before it gets no estimate, and is marked `?`. One that outsold every comparable day is marked `~0`.
+- An empty day with no stocked day before it gets no estimate, and is marked `?`. It's replayed on its recorded sales, the title counts it as unknown, and the saved change warns that more may have been missed. One that outsold every comparable day is marked `~0`.
+- The share served has a `~` if any day of the history was empty. Missed sales have one if any of them are estimated, or any day is unknown.
 - A replayed day has an empty shelf if nothing is left when selling ends, before spoilage is thrown out. Average stock is the mean closing stock. The share of demand served is rounded down.
 - Sales rows may be in any order, but a missing or repeated day is refused. A day when the shop was closed needs a row that sold 0.
 - Numbers are whole, and have at most nine digits, so that totals stay exact.

@@ -86,7 +86,12 @@ fn results_table(before: Totals, after: Totals) -> Text {
     ])
   }
 
-  aligned(rows)
+  aligned(rows) + unknown_days_warning(before.unknown_days)
+}
+
+fn unknown_days_warning(days: Size) -> Text {
+  if days == 0 { return "" }
+  "\nDemand is unknown on {days.with_noun("day", "days")} (~?), so more sales may have been missed."
 }
 
 fn balance_table(before: Totals, after: Totals) -> Text {

@@ -28,11 +28,12 @@ fn Measure.value(self, totals: Totals) -> Int {
   }
 }
 
+// The recorded sales of an empty day are only a guess at its demand, even if nothing was added.
 fn Measure.holds_estimate(self, totals: Totals) -> Bool {
   match self {
-    :missed => totals.missed.estimated > 0
+    :missed => totals.missed.estimated > 0 or totals.unknown_days > 0
     :missed_estimated => true
-    :served => totals.demand().estimated > 0
+    :served => totals.estimated_days > 0 or totals.unknown_days > 0
     :missed_recorded | :empty_days | :average_stock | :spoilage | :leftover => false
   }
 }

@@ -27,6 +27,14 @@ test "figures from recorded sales alone have no mark" {
   expect figures(run_down(9999, [:stocked(10_000)])) == "1 1 ~0 99.9% 1 0.0 0 0"
 }
 
+test "days of unknown demand aren't passed off as fully served" {
+  expect figures(run_down(9, [:empty(2), :empty(0)])) == "~0 0 ~0 ~100.0% 0 7.0 0 7"
+}
+
+test "a share that rests on an estimate of 0 is marked too" {
+  expect figures(run_down(9, [:stocked(1), :empty(2)])) == "0 0 ~0 ~100.0% 0 7.0 0 6"
+}
+
 test "with no demand, all of it is served" {
   expect figures(run_down(5, [:stocked(0)])) == "0 0 ~0 100.0% 0 5.0 0 5"
 }

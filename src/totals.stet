@@ -42,6 +42,8 @@ pub fn ran_out(entry: Entry) -> Bool { entry.sold == entry.opening + entry.deliv
 
 pub data Totals {
   days: Size,
+  estimated_days: Size,
+  unknown_days: Size,  // They're replayed on their recorded sales alone.
   opening: Int,
   delivered: Int,
   sold: Units,
@@ -64,6 +66,8 @@ pub fn Totals.new(run: Replay) -> Totals {
   entries = run.entries
   Totals {
     days: entries.size,
+    estimated_days: entries.count(entry => entry.day.demand is :estimated(_)),
+    unknown_days: entries.count(entry => entry.day.demand is :unknown),
     opening: run.shelf.opening_stock,
     delivered: entries.sum(entry => entry.delivered),
     sold: Units {

@@ -10,6 +10,7 @@ import ./day_table
 import ./dialogs
 import ./form { Digit, Field, Form }
 import ./styles
+import ./totals { Totals }
 import ./workbench { Workbench }
 
 const form_width = 37
@@ -109,10 +110,18 @@ table verdict_style(verdict: Verdict) -> Style {
   :worse     => styles.bad
 }
 
+// Unknown days need the room of some of the usual words, at 80 columns.
+fn comparison_title(totals: Totals) -> Text {
+  days = totals.days.with_noun("day", "days")
+  if totals.unknown_days == 0 {
+    return "{days} replayed, {totals.estimated_days} estimated (~)"
+  }
+
+  "{days}, {totals.estimated_days} estimated, {totals.unknown_days} unknown (?)"
+}
+
 fn comparison_panel(bench: Workbench) {
-  estimated_days = bench.past.days.count(day => day.was_empty())
-  title = "{bench.past.days.size.with_noun("day", "days")} replayed, {estimated_days} estimated (~)"
-  ui.panel(title, width: :fill, padding: (1, 0), () => {
+  ui.panel(comparison_title(bench.before.totals), width: :fill, padding: (1, 0), () => {
     ui.with_size(height: :fixed(Measure.all.size + 1), (columns, _) => {
       comparison_table(bench, min(columns, widest_comparison))
     })

@@ -31,6 +31,22 @@ test "at first the new settings are the old ones" {
   expect screen.contains("Missed sales ~8 ~8 same")
 }
 
+fn screen_for(sales: [samples.Sales]) -> Text {
+  var state = App(Workbench(milk_bench().product, samples.history_of(sales)))
+  var session = ui.Session.new((80, 24))
+  render(edit session, edit state).words().list().join(" ")
+}
+
+test "days of unknown demand are counted and charted apart from estimated ones" {
+  only_unknown = screen_for([:empty(2), :empty(0)])
+  expect only_unknown.contains("2 days, 0 estimated, 2 unknown (?)")
+  expect only_unknown.contains("Demand served ~100.0% ~100.0% same")
+  expect screen_for([:empty(2), :stocked(5), :empty(1)]).contains("Estimated ? ~ │")
+
+  year = [samples.Sales.empty(0)] + samples.steady(300, 3) + List.filled(64, samples.Sales.empty(0))
+  expect screen_for(year).contains("365 days, 64 estimated, 1 unknown (?)")
+}
+
 test "each key replays the history" {
   expect screen_after("1").contains("Missed sales ~8 ~10 +~2")
   expect screen_after("14").contains("Missed sales ~8 0 -~8")
