@@ -1,4 +1,7 @@
 // The old and the new settings' results, worded once for both the screen and the saved change.
+part figures
+
+import ./replay { Entry, Replay }
 import ./totals { Totals, Units }
 
 pub table Measure  | title: Str         | is_more_better: Bool {
@@ -39,6 +42,8 @@ fn Measure.holds_estimate(self, totals: Totals) -> Bool {
 }
 
 fn Measure.format(self, value: Size, holds_estimate: Bool) -> Text {
+  claim result == @spelled(value, holds_estimate)
+
   mark = if holds_estimate { "~" } else { "" }
   match self {
     :served => "{mark}{value / 10}.{value % 10}%"

@@ -63,6 +63,13 @@ pub fn Totals.new(run: Replay) -> Totals {
   claim result.sold.estimated + result.missed.estimated
     == run.entries.sum(entry => entry.day.estimated())
 
+  claim result.sold.recorded + result.sold.estimated == run.entries.sum(entry => entry.sold)
+  claim result.missed.recorded + result.missed.estimated == run.entries.sum(entry => entry.missed)
+  claim result.missed.recorded == run.entries.sum(entry => max(entry.day.sold - entry.sold, 0))
+  claim (result.missed.estimated > 0)
+    == any entry in run.entries { entry.missed > max(entry.day.sold - entry.sold, 0) }
+  claim result.empty_days == run.entries.count(entry => entry.closing + entry.spoiled == 0)
+
   entries = run.entries
   Totals {
     days: entries.size,
@@ -101,6 +108,8 @@ pub fn Totals.served_tenths(self) -> Int {
 
 pub fn Totals.average_stock_tenths(self) -> Int {
   require @days > 0
+
+  claim if @stock_days >= 0 { result == (@stock_days * 20 + @days) / (2 * @days) }
 
   @stock_days.mul_div(10, @days, :half_up) else panic("an average is at most one day's stock")
 }

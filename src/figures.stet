@@ -1,0 +1,79 @@
+// Says from the ledger alone what each figure of the comparison has to be, and proves that it is.
+// Nothing here is built, and it shares no helper with the code that it checks.
+part of comparison
+
+spec fn recorded_missed(entry: Entry) -> Int { max(entry.day.sold - entry.sold, 0) }
+
+// The share served is rounded down, and the average stock to the nearest tenth.
+spec fn Measure.amount(self, run: Replay) -> Int {
+  entries = run.entries
+  sold = entries.sum(entry => entry.sold)
+  missed = entries.sum(entry => entry.missed)
+  match self {
+    :missed => missed
+    :missed_recorded => entries.sum(recorded_missed)
+    :missed_estimated => missed - entries.sum(recorded_missed)
+    :served => if sold + missed == 0 { 1000 } else { sold * 1000 / (sold + missed) }
+    :empty_days => entries.count(entry => entry.closing + entry.spoiled == 0)
+    :average_stock => if entries.is_empty() {
+      0
+    } else {
+      (entries.sum(entry => entry.closing) * 20 + entries.size) / (2 * entries.size)
+    }
+    :spoilage => entries.sum(entry => entry.spoiled)
+    :leftover => entries.last()?.closing else run.shelf.opening_stock
+  }
+}
+
+spec fn Measure.needs_mark(self, run: Replay) -> Bool {
+  match self {
+    :missed => any entry in run.entries {
+      entry.missed > recorded_missed(entry) or entry.day.demand is :unknown
+    }
+    :missed_estimated => true
+    :served => any entry in run.entries { entry.day.demand is not :recorded }
+    :missed_recorded | :empty_days | :average_stock | :spoilage | :leftover => false
+  }
+}
+
+spec fn Measure.spelled(self, amount: Int, has_mark: Bool) -> [u8] {
+  tenths = signed_decimal(amount / 10) + "." + signed_decimal(amount % 10)
+  number = if self is :served {
+    tenths + "%"
+  } else if self is :average_stock {
+    tenths
+  } else {
+    signed_decimal(amount)
+  }
+
+  if has_mark { "~" + number } else { number }
+}
+
+pub proof fn figures_are_true(measure: Measure, run: Replay) {
+  claim if Totals(run) returns totals and measure.figure(totals) returns text {
+    text == measure.spelled(measure.amount(run), measure.needs_mark(run))
+  }
+
+  totals_are_true(measure, run)
+}
+
+// A change is the new figure less the old, and is marked if either of them is.
+pub proof fn changes_are_true(measure: Measure, before: Replay, after: Replay) {
+  spec rise = measure.amount(after) - measure.amount(before)
+  spec size = measure.spelled(rise.abs(), measure.needs_mark(before) or measure.needs_mark(after))
+  claim if Totals(before) returns old_totals
+      and Totals(after) returns new_totals
+      and measure.change(old_totals, new_totals) returns text {
+    text == if rise == 0 { "same" } else if rise > 0 { "+" + size } else { "-" + size }
+  }
+
+  totals_are_true(measure, before)
+  totals_are_true(measure, after)
+}
+
+proof fn totals_are_true(measure: Measure, run: Replay) {
+  claim if Totals(run) returns totals { measure.holds_estimate(totals) == measure.needs_mark(run) }
+  claim if Totals(run) returns totals and measure.value(totals) returns value {
+    value == measure.amount(run)
+  }
+}
