@@ -19,7 +19,12 @@ pub table Weekday | title: Str {
   sun             | "Sun"
 }
 
-pub fn weekday_of(date: time.Date) -> Weekday { Weekday.all[date.weekday() - 1] }
+pub fn weekday_of(date: time.Date) -> Weekday {
+  // 1 January 1970, which is day 0, was a Thursday.
+  claim Int(result) == (date.day_number() + Int(Weekday.thu)).floor_mod(7)
+
+  Weekday.all[date.weekday() - 1]
+}
 
 pub data Settings {
   reorder_level: Number,

@@ -73,7 +73,20 @@ pub fn Search.is_done(self) -> Bool {
   @meets_goal() or @levels_tried > @question.settings.target_stock
 }
 
-pub fn Search.best_totals(self) -> Totals { Totals(@question.replay_at(@best_level)) }
+pub fn Search.best_totals(self) -> Totals {
+  // The figures that are shown with a level bear out what the search says of it.
+  spec sold = result.sold.recorded + result.sold.estimated
+  spec missed = result.missed.recorded + result.missed.estimated
+  claim if @question.missed_at(@best_level) returns least and @question.most_missed() returns _ {
+    missed == least and @meets_goal() == (sold * 100 >= (sold + missed) * @question.goal)
+  }
+
+  run = @question.replay_at(@best_level)
+  prove run.entries.map(entry => entry.day) == @question.past.days
+  prove run.entries.sum(entry => entry.sold + entry.missed)
+    == @question.past.days.sum(day => day.sold + day.estimated())
+  Totals(run)
+}
 
 // Tries more levels, until it has replayed about this many days.
 pub fn Search.advance(edit self, days: Size) {
