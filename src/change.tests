@@ -1,4 +1,6 @@
-import ./samples { daily_settings, history_of, milk_change }
+import ./inputs { Product }
+import ./samples { Sales, Shop, daily_settings, date_of, history_of, milk_change }
+import ./workbench { Workbench }
 
 fn squeezed(text: Str) -> List<Text> { text.lines().map(line => line.words().list().join(" ")) }
 
@@ -34,4 +36,70 @@ test "an empty day with nothing to estimate from isn't passed off as recorded" {
     "",
     "Demand is unknown on 1 day (~?), so more sales may have been missed.",
   ]
+}
+
+fn outcome_under(settings: Settings, shop: Shop) -> Frozen<Outcome> {
+  product = Product {
+    name: "Tea",
+    opening_stock: shop.opening_stock,
+    shelf_life_days: shop.shelf().life,
+    settings,
+  }
+
+  Workbench(product, history_of(shop.sales() + [Sales.stocked(3)])).before
+}
+
+// The lines of a section, without its title.
+fn lines_under(title: Str, document: Str) -> List<Text> {
+  lines = squeezed(document)
+  first = lines.find(title) else panic("the document has every section")
+  lines[first + 2..].split_where(line => line.is_empty())[0]
+}
+
+test "every setting and figure is under its own heading" (shop: Shop, other: Shop) {
+  (before, after) = (outcome_under(shop.settings(), shop), outcome_under(other.settings(), shop))
+  document = Change { product_name: "Tea", reason: "", date: date_of(0), before, after }.document()
+
+  (was, now) = (shop.settings(), other.settings())
+  settings = lines_under("Settings", document)
+  expect settings[0] == "Old New"
+  expect settings[1].starts_with("Reorder level {was.reorder_level} {now.reorder_level}")
+  expect settings[2].starts_with("Target stock {was.target_stock} {now.target_stock}")
+  expect settings[3].starts_with("Case size {was.case_size} {now.case_size}")
+  expect settings[4].words().filter_map(word => word.to_int())
+    == [was.delivery_delay, now.delivery_delay]
+  expect settings[5].ends_with("changed") == (was.ordering_days != now.ordering_days)
+
+  expect lines_under("Results of the replay", document)
+    == ["Old New Change"] + Measure.all.map(measure => {
+      figures = "{measure.figure(before.totals)} {measure.figure(after.totals)}"
+      "{measure.title.trim()} {figures} {measure.change(before.totals, after.totals)}"
+    })
+
+  for (title, run) in [("old", before.replay), ("new", after.replay)] {
+    rows = lines_under("Day by day, {title} settings", document)
+    expect rows[0] == "Date Recorded Estimated Open Due Order In Sold Miss Spoil Left"
+    expect rows.size == run.entries.size + 1
+    for i, entry in run.entries {
+      words = rows[i + 1].words().list()
+      expect words[1..3] == ["{date_of(i)}", "{entry.day.sold}"]
+      expect words[3].starts_with("~") == entry.day.was_empty()
+      expect words.last_items(8).filter_map(word => word.trim_prefix("~").to_int()) == [
+        entry.opening,
+        entry.on_order,
+        entry.ordered,
+        entry.delivered,
+        entry.sold,
+        entry.missed,
+        entry.spoiled,
+        entry.closing,
+      ]
+    }
+  }
+}
+
+test "no ordering days and no shelf life are spelled out" {
+  never_orders = Settings { ..daily_settings(), ordering_days: Set() }
+  expect settings_lines(never_orders).last() == ("Ordering days", "none")
+  expect method_note(Shelf { opening_stock: 0, life: none }).contains("nothing spoils")
 }

@@ -39,6 +39,13 @@ test "a number stays in its range" {
   expect after(List.filled(12, Edit.digit(9)) + [:increase]).reorder_level == 999_999_999
 }
 
+test "the other numbers stay in their ranges too" {
+  (moves, field) = each((1, Field.target_stock), (2, Field.case_size), (3, Field.delivery_delay))
+  to_field = List.filled(moves, Edit.next_field)
+  expect after(to_field + [:digit(0), :decrease]).value(field) == "0"
+  expect after(to_field + List.filled(12, Edit.digit(9)) + [:increase]).value(field) == "999999999"
+}
+
 test "a form that makes no sense has a problem and no settings" {
   too_high = after([:digit(2), :digit(1)])
   expect too_high.problem() == :level_above_target and too_high.settings() is none

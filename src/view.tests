@@ -1,4 +1,6 @@
 // A Session runs the view with no terminal.
+import ./ledger
+import ./replay
 import ./samples { milk_bench }
 
 const down = "\x1b[B"
@@ -31,9 +33,10 @@ test "at first the new settings are the old ones" {
   expect screen.contains("Missed sales ~8 ~8 same")
 }
 
-fn screen_for(sales: [samples.Sales]) -> Text {
+fn screen_for(sales: [samples.Sales], keys: Str = "") -> Text {
   var state = App(Workbench(milk_bench().product, samples.history_of(sales)))
   var session = ui.Session.new((80, 24))
+  session.send_keys(keys)
   render(edit session, edit state).words().list().join(" ")
 }
 
@@ -176,4 +179,36 @@ test "a pasted reason can't put extra lines or escape codes in the document" {
   _ = render(edit session, edit state)
   document = samples.milk_change(14, state.reason).document()
   expect document.contains("Reason: late van") and not document.contains("\x1b")
+}
+
+test "a figure that's too wide keeps its mark, and shows that it's cut" {
+  sales = samples.steady(3, 999_999_999) + List.filled(300, samples.Sales.empty(1))
+  expect screen_for(sales, "\t999999999").contains("~3029999965… ~173999999… -~128999996…")
+}
+
+test "the screen shows each figure under its own settings" (shop: samples.Shop, level: u8) {
+  past = samples.history_of(shop.sales().first_items(20) + [samples.Sales.stocked(3)])
+  var state = App(Workbench(milk_bench().product, past)), session = ui.Session.new((100, 40))
+  session.send_keys("{level % 21}v")
+  screen = render(edit session, edit state).words().list().join(" ")
+
+  before = state.bench.before
+  after = state.bench.after else panic("the level is within the target")
+  for measure in Measure.all {
+    figures = "{measure.figure(before.totals)} {measure.figure(after.totals)}"
+    change = measure.change(before.totals, after.totals)
+    expect screen.contains("│ {measure.title.trim()} {figures} {change} │")
+  }
+
+  expect screen.contains("Sold Est. Order In Miss Spoil Left Order In Miss Spoil Left │")
+  for i, day in past.days {
+    demand = "{day.date}"[5..] + " {day.sold} {ledger.estimate_cell(day)}"
+    stock = "{day_cells(before.replay.entries[i])} {day_cells(after.replay.entries[i])}"
+    expect screen.contains("{demand.trim()} {stock} │")
+  }
+}
+
+fn day_cells(entry: replay.Entry) -> Text {
+  missed = ledger.Column.missed.cell(entry)
+  "{entry.ordered} {entry.delivered} {missed} {entry.spoiled} {entry.closing}"
 }
