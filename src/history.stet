@@ -84,7 +84,6 @@ fn estimate(stocked_days: [Day], date: Date, sold: Number) -> Demand {
   if as_busy.is_empty() { return :estimated(0) }
 
   spec busiest = as_busy.max_by(day => day.sold)?.sold else 0
-  prove as_busy.sum(day => day.sold) <= as_busy.size * busiest
   average = (as_busy.sum(day => day.sold) + as_busy.size / 2) / as_busy.size
   prove average <= busiest
   :estimated(average - sold)

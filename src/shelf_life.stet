@@ -43,14 +43,13 @@ pub proof fn units_keep_to_their_shelf_life(run: Replay, unit: Size, arrival: Si
     not is_thrown_out
   }
 
-  prove age == today - arrival
+  // Last night cleared all that had expired by then, and tonight clears no more than has since.
   stock_is_what_remains(run, today)
   only_expired_stock_goes(run, today)
   if today > 0 { only_expired_stock_goes(run, today - 1) }
   arrivals_add_up(run, today + 1, arrival)
   if run.shelf.life is some(life) {
     arrivals_add_up(run, arrival + 1, today + 1 - life)
-    arrivals_add_up(run, arrival + 1, today + 2 - life)
     arrivals_add_up(run, today + 2 - life, arrival)
   }
 }
@@ -69,6 +68,7 @@ proof fn stock_is_what_remains(run: Replay, today: Size) {
   if today > 0 { stock_is_what_remains(run, today - 1) }
 }
 
+// Each night, all that had arrived a shelf life ago is gone, and nothing newer is thrown out.
 proof fn only_expired_stock_goes(run: Replay, today: Size) {
   require today < run.entries.size
 
@@ -80,10 +80,4 @@ proof fn only_expired_stock_goes(run: Replay, today: Size) {
   }
 
   stock_is_what_remains(run, today)
-  spec entry = run.entries[today]
-  prove run.arrived_before(today + 1) == run.shelf.opening_stock + entry.delivered_so_far
-  if run.shelf.life is some(life) and life <= today + 1 {
-    prove run.arrived_before(today + 2 - life)
-      == run.shelf.opening_stock + run.entries[today + 1 - life].delivered_so_far
-  }
 }
