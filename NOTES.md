@@ -2,6 +2,7 @@
 
 ## Open questions about the spec
 - **How is demand estimated?** The spec doesn't say. Only earlier days are used, since an estimate drawn from later sales would leak them into the replayed orders. That makes estimates low when the history opens on empty shelves.
+- **Which figures count as estimated?** Those that hold demand: sales, missed sales and the share served. Estimated demand also draws down the replayed stock, so it bears on spoilage, average stock and the rest, but those have no `~`. The saved change says so.
 - **What makes a reorder level suitable?** Taken to be the lowest that serves a share of demand which the planner chooses, with the other settings as they are in the form.
 - **Where does spoilage come from?** The five settings don't decide it, so the product's file gives a shelf life, with the opening stock and the old settings.
 - **How does a manager review a change?** By reading the saved document. The program doesn't approve or apply a change.
@@ -14,6 +15,7 @@
 5. Estimated demand is always marked apart from recorded sales.
 6. The evidence that I see and save is for the settings that are in the form.
 7. Saving never damages or replaces a change that was saved before.
+8. Stock is never sold after its shelf life, or thrown out before it.
 
 ## Other rules
 - A sale that's missed is lost, and isn't made up on a later day.
@@ -21,10 +23,11 @@
 - The delay is in calendar days, and 0 means the same morning. A shelf life includes the day of arrival.
 - On an empty day, recorded sales are served before estimated demand.
 - An empty day with no stocked day before it gets no estimate, and is marked `?`. It's replayed on its recorded sales, the title counts it as unknown, and the saved change warns that more may have been missed. One that outsold every comparable day is marked `~0`.
-- The share served has a `~` if any day of the history was empty. Missed sales have one if any of them are estimated, or any day is unknown.
+- The share served has a `~` if any day of the history was empty. Missed sales have one if any of them are estimated, or any day is unknown, and their estimated part always does. A change has one if either of its figures does, unless it's "same". A day's sales or missed sales have one if any of them are estimated.
 - A replayed day has an empty shelf if nothing is left when selling ends, before spoilage is thrown out. Average stock is the mean closing stock. The share of demand served is rounded down.
 - Sales rows may be in any order, but a missing or repeated day is refused. A day when the shop was closed needs a row that sold 0.
 - Numbers are whole, and have at most nine digits, so that totals stay exact.
 - A reorder level above the target, or a case of 0, shows no new figures and can't be saved. Nor can unchanged settings. Having no ordering days is allowed.
+- A figure that's too wide for the screen keeps its `~`, and ends in `…`. The saved change has it whole.
 - The search's goal starts at 95%, and counts estimated demand.
 - q asks before it drops unsaved settings, and Ctrl-C doesn't.

@@ -56,17 +56,24 @@ A saved change is a text file in `changes/`, or in the folder after `--out`. It 
 ## How it replays
 Each morning of an ordering day, if the stock on the shelf and on order is at or below the reorder level, it orders the fewest cases that reach the target. Then the day's delivery arrives, the oldest stock is sold first, and expired stock is thrown out.
 
-An empty day's demand is estimated from the last 56 stocked days before it. It takes those on the same weekday (or all, if there are none), and averages the ones that sold at least as much. The part above the recorded sales is kept apart, and a figure that holds any of it has a `~`.
+An empty day's demand is estimated from the last 56 stocked days before it. It takes those on the same weekday (or all, if there are none), and averages the ones that sold at least as much. The part above the recorded sales is kept apart, and a figure that holds any of it has a `~`. An empty day with no stocked day before it is unknown (`?`), and then missed sales and the share served have a `~` too.
 
 ## What's proved
-These hold whenever the code returns. Arithmetic overflow is checked at run time.
-- A day's order is the same whatever the demand is on that day or later, and adding a day to the history never changes an earlier estimate.
-- Orders come in whole cases, count all the stock that's on order, arrive after the delay, and reach the target without a case to spare.
-- Opening stock plus deliveries equals sales plus spoilage plus closing stock, on each day and in the totals.
-- An empty day is never labeled as recorded demand, and the totals never mix estimated demand into recorded sales.
-- Both replays use the same history, and the new one is always of the form's current settings.
-- A finished search has the lowest level that meets the goal, or else no level up to the target meets it, and it has one that misses the least.
-- Saving only makes folders and new files, so it can't replace a change.
+These hold whenever the code returns. Each says where its proof stops.
+
+- **The history is the sales rows.** No row is dropped, changed or made up, no date is skipped or repeated, and rows are only refused for their dates if there are none, or one really is missing or repeated. Parsing the CSV into rows is only tested.
+- **No hindsight.** If two sales files have the same rows before a date, in any order, then the same is ordered on that date.
+- **Estimates** come from earlier stocked days alone, and never make a day busier than the busiest of those. An empty day is never labeled as recorded, and is unknown just when no stocked day came before it. The exact size of an estimate is only tested.
+- **Orders** are placed just on the ordering days when stock is down to the reorder level and short of the target. They count all the stock that's on order, come in whole cases, reach the target without a case to spare, and arrive on the date that the delay gives.
+- **The stock balances.** Opening stock plus deliveries equals sales plus spoilage plus closing stock, on each day and in the totals. No sale is missed while there's stock.
+- **Shelf life.** With the oldest sold first, no unit is sold before it arrives or after its last day. What's left of a delivery is thrown out on that day, and nothing is thrown out on any other, or if there's no shelf life.
+- **The figures.** The text of each figure and change in the comparison, and of each cell in a ledger, is what the replay gives, with a `~` just where NOTES.md says. The totals never mix estimated demand into recorded sales. Where that text goes on the screen and in the document is only tested.
+- **The evidence is for the form's settings.** Both replays use the same history, and the new one is of the settings in the form. So is the change that's handed over to be saved, and it only counts as saved if that succeeds. An open search is of the form's other settings and the chosen goal, and using its answer changes only the reorder level. Which keys do these things, and the line of main that passes the change on to be saved, are only tested.
+- **A finished search** has the lowest level that meets the goal, or else no level up to the target meets it, and it has one that misses the least.
+- **Saving can't replace a change.** Apart from reading, all that the program does to files is make folders and new files. A save makes at most one, and gives it that change's document.
+
+## What's checked at run time
+Arithmetic overflow, indexes, the range of each number that's read or typed, and that the workbench has at least one day to replay.
 
 ## What's only tested
-The size of each estimate, which stock spoils and when (against a model that follows each unit), the weekday of a date, averages and percentages, reading the files, typing in the form, and all that the screen and the saved document show, including their `~` marks. Saving is tested under crashes and disk faults, and with several planners at once.
+Besides the jobs named above: reading the product, typing in the form, the chart and its marks, the colors for better and worse, the title's counts of days, the document's stock balance and notes, and the question before quitting. Estimates and replays are compared with plain models. Saving is tested under crashes and disk faults, and with several planners at once.
