@@ -65,6 +65,8 @@ pub fn Search.new(question: Question) -> Search {
 pub fn Search.meets_goal(self) -> Bool { @best_missed <= @most_missed }
 
 pub fn Search.is_done(self) -> Bool {
+  claim if @meets_goal() or @levels_tried > @question.settings.target_stock { result }
+
   // It only gives up when no level at all meets the goal.
   claim if result and not @meets_goal() {
     every level in 0..=@question.settings.target_stock { @question.missed_at(level) > @most_missed }
@@ -91,6 +93,9 @@ pub fn Search.best_totals(self) -> Totals {
 // Tries more levels, until it has replayed about this many days.
 pub fn Search.advance(edit self, days: Size) {
   claim identical(@question, old @question)
+
+  // Even the shortest slice gets somewhere.
+  claim @is_done() or @levels_tried > old @levels_tried
 
   for _ in 0..=days / (@question.past.days.size + 1) {
     if @is_done() { return }
