@@ -65,7 +65,11 @@ test "settings that make no sense show why, and no figures" {
   expect screen.contains("The reorder level is above") and screen.contains("Missed sales ~8 – –")
 }
 
-test "any keys can be pressed on a screen of any size" (columns: u8, rows: u8, choices: List<u8>) {
+// A frame of the largest screen takes tens of milliseconds to draw in a test.
+type Choices = List<u8> where it.size <= 200
+
+test "any keys can be pressed on a screen of any size" (columns: u8, rows: u8, choices: Choices) {
+  set_time_limit(120s)
   var state = App(milk_bench()), session = ui.Session.new((Int(columns), Int(rows)))
   _ = render(edit session, edit state)
   for choice in choices {
