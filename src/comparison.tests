@@ -23,6 +23,13 @@ test "selling the last unit empties the shelf, but throwing it out doesn't" {
   expect figures(run_down(30, three_days)) == "0 0 ~0 ~100.0% 0 10.0 7 0"
 }
 
+test "figures that estimated demand has moved are marked" {
+  // Six estimated sales take the stock that would have served the third day, and spoiled after it.
+  expect figures(run_down(20, three_days)) == "~3 3 ~0 ~86.9% ~2 ~3.3 ~0 ~0"
+  expect figures(run_down(20, [:stocked(10), :stocked(4), :stocked(3)]))
+    == "0 0 ~0 100.0% 0 5.3 3 0"
+}
+
 test "figures from recorded sales alone have no mark" {
   expect figures(run_down(9999, [:stocked(10_000)])) == "1 1 ~0 99.9% 1 0.0 0 0"
 }
