@@ -1,6 +1,6 @@
 import ./ordering { Number, Settings }
 import ./replay { Replay, Shelf }
-import ./samples { Sales, daily_settings, history_of }
+import ./samples { Sales, Shop, daily_settings, history_of }
 
 // The totals for a shelf that's never refilled, and whose stock lasts three days.
 fn run_down(opening_stock: Number, sales: [Sales]) -> Totals {
@@ -28,6 +28,16 @@ test "figures that estimated demand has moved are marked" {
   expect figures(run_down(20, three_days)) == "~3 3 ~0 ~86.9% ~2 ~3.3 ~0 ~0"
   expect figures(run_down(20, [:stocked(10), :stocked(4), :stocked(3)]))
     == "0 0 ~0 100.0% 0 5.3 3 0"
+}
+
+test "a result with no mark is what the recorded sales alone give" (shop: Shop) {
+  sales = shop.sales() + [Sales.stocked(3)]
+  recorded = history_of(sales).days.map(day => Sales.stocked(day.sold))
+  totals = Totals(Replay(shop.shelf(), shop.settings(), history_of(sales)))
+  bare = Totals(Replay(shop.shelf(), shop.settings(), history_of(recorded)))
+  for measure in Measure.all.filter(measure => measure is not :missed_recorded) {
+    expect measure.figure(totals).starts_with("~") or measure.figure(totals) == measure.figure(bare)
+  }
 }
 
 test "figures from recorded sales alone have no mark" {

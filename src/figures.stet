@@ -77,3 +77,29 @@ proof fn totals_are_true(measure: Measure, run: Replay) {
     value == measure.amount(run)
   }
 }
+
+// Whether this is the same shop's replay on its recorded sales alone.
+spec fn is_without_estimates(bare: Replay, run: Replay) -> Bool {
+  bare.shelf == run.shelf
+    and identical(bare.settings, run.settings)
+    and bare.entries.size == run.entries.size
+    and every i, entry in bare.entries {
+      entry.day.date == run.entries[i].day.date
+        and entry.day.sold == run.entries[i].day.sold
+        and entry.day.estimated() == 0
+    }
+}
+
+// A result with no mark would be the same if nothing had been estimated. The recorded part of the
+// missed sales is left out: it counts only sales that the tills saw, so it never has a mark.
+pub proof fn unmarked_figures_owe_nothing_to_estimates(
+  measure: Measure,
+  run: Replay,
+  bare: Replay,
+) {
+  require is_without_estimates(bare, run) and measure is not :missed_recorded
+
+  claim if Totals(run) returns totals and measure.figure(totals) returns text {
+    text.starts_with("~") or measure.amount(run) == measure.amount(bare)
+  }
+}
