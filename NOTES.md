@@ -2,7 +2,7 @@
 
 ## Open questions about the spec
 - **How is demand estimated?** The spec doesn't say. Only earlier days are used, since an estimate drawn from later sales would leak them into the replayed orders. That makes estimates low when the history opens on empty shelves.
-- **Which figures count as estimated?** Those that hold demand: sales, missed sales and the share served. Estimated demand also draws down the replayed stock, so it bears on spoilage, average stock and the rest, but those have no `~`. The saved change says so.
+- **Which figures count as estimated?** Every result that estimates can have moved, since they can reverse it: at level 33 the sample spoils ~33, but 162 on its recorded sales alone, against 91 before. Two kinds of figure depend on them and have no `~`, so that it still tells estimated units from real ones: the recorded part of the missed sales, and the stock in the chart, the ledgers and the balance. The alternative is to mark those too, or to show a second replay without estimates.
 - **What makes a reorder level suitable?** Taken to be the lowest that serves a share of demand which the planner chooses, with the other settings as they are in the form.
 - **Where does spoilage come from?** The five settings don't decide it, so the product's file gives a shelf life, with the opening stock and the old settings.
 - **How does a manager review a change?** By reading the saved document. The program doesn't approve or apply a change.
@@ -23,7 +23,7 @@
 - The delay is in calendar days, and 0 means the same morning. A shelf life includes the day of arrival.
 - On an empty day, recorded sales are served before estimated demand.
 - An empty day with no stocked day before it gets no estimate, and is marked `?`. It's replayed on its recorded sales, the title counts it as unknown, and the saved change warns that more may have been missed. One that outsold every comparable day is marked `~0`.
-- The share served has a `~` if any day of the history was empty. Missed sales have one if any of them are estimated, or any day is unknown, and their estimated part always does. A change has one if either of its figures does, unless it's "same". A day's sales or missed sales have one if any of them are estimated.
+- The share served has a `~` if any day of the history was empty. Missed sales have one if any demand was estimated, or any day is unknown. Their estimated part always does, and their recorded part never. The other results have one if that replay sold any estimated demand. A change has one if either of its figures does, unless it's "same". A day's sales or missed sales have one if any of them are estimated.
 - A replayed day has an empty shelf if nothing is left when selling ends, before spoilage is thrown out. Average stock is the mean closing stock. The share of demand served is rounded down.
 - Sales rows may be in any order, but a missing or repeated day is refused. A day when the shop was closed needs a row that sold 0.
 - Numbers are whole, and have at most nine digits, so that totals stay exact.

@@ -9,10 +9,10 @@ A terminal form for a product's replenishment settings. At each key it replays t
 │ Target stock         84        84 ││   recorded              0      7     +7 │
 │ Case size            12        12 ││   estimated          ~160    ~47  -~113 │
 │ Delivery delay        2         2 ││ Demand served      ~86.0% ~95.2% +~9.2% │
-│ Ordering days   M·W·F··   M·W·F·· ││ Empty-shelf days       20      9    -11 │
-│                                   ││ Average stock        31.1   32.0   +0.9 │
-│ Order at or below this many units ││ Spoilage               91     33    -58 │
-│                                   ││ Left at the end         6      6   same │
+│ Ordering days   M·W·F··   M·W·F·· ││ Empty-shelf days       20     ~9   -~11 │
+│                                   ││ Average stock        31.1  ~32.0  +~0.9 │
+│ Order at or below this many units ││ Spoilage               91    ~33   -~58 │
+│                                   ││ Left at the end         6     ~6   same │
 ╰───────────────────────────────────╯╰─────────────────────────────────────────╯
 ╭ Stock at closing · x empty shelf · s spoilage · ~ estimated demand ──────────╮
 │         78 ▁        █▄       ▇▃       ▁      ▃         █▄▃▁       █▆▄▃▂      │
@@ -56,7 +56,7 @@ A saved change is a text file in `changes/`, or in the folder after `--out`. It 
 ## How it replays
 Each morning of an ordering day, if the stock on the shelf and on order is at or below the reorder level, it orders the fewest cases that reach the target. Then the day's delivery arrives, the oldest stock is sold first, and expired stock is thrown out.
 
-An empty day's demand is estimated from the last 56 stocked days before it. It takes those on the same weekday (or all, if there are none), and averages the ones that sold at least as much. The part above the recorded sales is kept apart, and a figure that holds any of it has a `~`. An empty day with no stocked day before it is unknown (`?`), and then missed sales and the share served have a `~` too.
+An empty day's demand is estimated from the last 56 stocked days before it. It takes those on the same weekday (or all, if there are none), and averages the ones that sold at least as much. The part above the recorded sales is kept apart, and a figure that holds any of it has a `~`. Once a replay has sold some of it, its stock and spoilage depend on the estimates, so those results have a `~` too. An empty day with no stocked day before it is unknown (`?`), and then missed sales and the share served are marked.
 
 ## What's proved
 These hold whenever the code returns. Each says where its proof stops.
@@ -67,7 +67,7 @@ These hold whenever the code returns. Each says where its proof stops.
 - **Orders** are placed just on the ordering days when stock is down to the reorder level and short of the target. They count all the stock that's on order, come in whole cases, reach the target without a case to spare, and arrive on the date that the delay gives.
 - **The stock balances.** Opening stock plus deliveries equals sales plus spoilage plus closing stock, on each day and in the totals. No sale is missed while there's stock.
 - **Shelf life.** With the oldest sold first, no unit is sold before it arrives or after its last day. What's left of a delivery is thrown out on that day, and nothing is thrown out on any other, or if there's no shelf life.
-- **The figures.** The text of each figure and change in the comparison, and of each cell in a ledger, is what the replay gives, with a `~` just where NOTES.md says. The totals never mix estimated demand into recorded sales. Where that text goes on the screen and in the document is only tested.
+- **The figures.** The text of each figure and change in the comparison, and of each cell in a ledger, is what the replay gives, with a `~` just where NOTES.md says. The totals never mix estimated demand into recorded sales. An Old or New result with no `~` is what the recorded sales alone would give, except for the recorded part of the missed sales. Where that text goes on the screen and in the document is only tested.
 - **The evidence is for the form's settings.** Both replays use the same history, and the new one is of the settings in the form. So is the change that's handed over to be saved, and it only counts as saved if that succeeds. An open search is of the form's other settings and the chosen goal, and using its answer changes only the reorder level. Which keys do these things, and the line of main that passes the change on to be saved, are only tested.
 - **A finished search** has the lowest level that meets the goal, or else no level up to the target meets it, and it has one that misses the least.
 - **Saving can't replace a change.** Apart from reading, all that the program does to files is make folders and new files. A save makes at most one, and gives it that change's document.

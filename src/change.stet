@@ -49,7 +49,7 @@ fn Change.introduction(self) -> Text {
   """
     Saved on {@date} (UTC) for a manager's review. It hasn't been applied.
     Reason: {printf.replace_control_chars(reason)}
-    A figure with ~ holds estimated demand.
+    A figure with ~ holds estimated demand, or depends on it.
     """
 }
 

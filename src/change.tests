@@ -12,9 +12,9 @@ test "the document has the change, its reason and its evidence" {
       "Reason: Empty on Mondays",
       "Reorder level 4 14 changed",
       "Ordering days Mon Wed Fri Mon Wed Fri",
-      "Missed sales ~8 0 -~8",
-      "Average stock 6.8 10.3 +3.5",
-      "Spoilage 6 5 -1",
+      "Missed sales ~8 ~0 -~8",
+      "Average stock 6.8 ~10.3 +~3.5",
+      "Spoilage 6 ~5 -~1",
       "Old 12 42 29 6 19",
       "New 12 42 ~37 5 12",
       "Recorded sales 29",

@@ -32,12 +32,14 @@ fn Measure.value(self, totals: Totals) -> Int {
 }
 
 // The recorded sales of an empty day are only a guess at its demand, even if nothing was added.
+// An estimated sale takes real stock off the shelf, so it bears on all that happens afterward.
 fn Measure.holds_estimate(self, totals: Totals) -> Bool {
   match self {
-    :missed => totals.missed.estimated > 0 or totals.unknown_days > 0
+    :missed => totals.sold.estimated > 0 or totals.missed.estimated > 0 or totals.unknown_days > 0
+    :missed_recorded => false
     :missed_estimated => true
     :served => totals.estimated_days > 0 or totals.unknown_days > 0
-    :missed_recorded | :empty_days | :average_stock | :spoilage | :leftover => false
+    :empty_days | :average_stock | :spoilage | :leftover => totals.sold.estimated > 0
   }
 }
 

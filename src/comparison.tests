@@ -15,12 +15,12 @@ const three_days: List<Sales> = [:stocked(10), :empty(4), :stocked(3)]
 
 test "missed sales are split into recorded and estimated" {
   expect figures(run_down(12, three_days)) == "~11 5 ~6 ~52.1% 2 0.7 0 0"
-  expect figures(run_down(16, three_days)) == "~7 3 ~4 ~69.5% 2 2.0 0 0"
+  expect figures(run_down(16, three_days)) == "~7 3 ~4 ~69.5% ~2 ~2.0 ~0 ~0"
 }
 
 test "selling the last unit empties the shelf, but throwing it out doesn't" {
-  expect figures(run_down(23, three_days)) == "0 0 ~0 ~100.0% 1 5.3 0 0"
-  expect figures(run_down(30, three_days)) == "0 0 ~0 ~100.0% 0 10.0 7 0"
+  expect figures(run_down(23, three_days)) == "~0 0 ~0 ~100.0% ~1 ~5.3 ~0 ~0"
+  expect figures(run_down(30, three_days)) == "~0 0 ~0 ~100.0% ~0 ~10.0 ~7 ~0"
 }
 
 test "figures that estimated demand has moved are marked" {
@@ -59,7 +59,7 @@ test "with no demand, all of it is served" {
 test "a change has a sign, a mark and a verdict" {
   (before, after) = (run_down(12, three_days), run_down(30, three_days))
   expect Measure.all.map(measure => measure.change(before, after)).join(" ")
-    == "-~11 -5 -~6 +~47.9% -2 +9.3 +7 same"
+    == "-~11 -5 -~6 +~47.9% -~2 +~9.3 +~7 same"
   expect Measure.all.map(measure => measure.verdict(before, after))
     == [:better, :better, :better, :better, :better, :worse, :worse, :unchanged]
 }

@@ -28,11 +28,14 @@ spec fn Measure.amount(self, run: Replay) -> Int {
 spec fn Measure.needs_mark(self, run: Replay) -> Bool {
   match self {
     :missed => any entry in run.entries {
-      entry.missed > recorded_missed(entry) or entry.day.demand is :unknown
+      entry.day.estimated() > 0 or entry.day.demand is :unknown
     }
+    :missed_recorded => false
     :missed_estimated => true
     :served => any entry in run.entries { entry.day.demand is not :recorded }
-    :missed_recorded | :empty_days | :average_stock | :spoilage | :leftover => false
+    :empty_days | :average_stock | :spoilage | :leftover => any entry in run.entries {
+      entry.sold > entry.day.sold
+    }
   }
 }
 
@@ -101,5 +104,65 @@ pub proof fn unmarked_figures_owe_nothing_to_estimates(
 
   claim if Totals(run) returns totals and measure.figure(totals) returns text {
     text.starts_with("~") or measure.amount(run) == measure.amount(bare)
+  }
+
+  figures_are_true(measure, run)
+  if not measure.needs_mark(run) {
+    stock_is_unmoved(run, bare, run.entries.size)
+    prove run.entries.map(entry => entry.sold) == bare.entries.map(entry => entry.sold)
+    prove run.entries.map(entry => entry.closing + entry.spoiled == 0)
+      == bare.entries.map(entry => entry.closing + entry.spoiled == 0)
+    prove run.entries.count(entry => entry.closing + entry.spoiled == 0)
+      == bare.entries.count(entry => entry.closing + entry.spoiled == 0)
+    if measure is :missed | :served {
+      prove run.entries.map(entry => entry.missed) == bare.entries.map(entry => entry.missed)
+      prove run.entries.sum(entry => entry.sold) == bare.entries.sum(entry => entry.sold)
+      prove run.entries.sum(entry => entry.missed) == bare.entries.sum(entry => entry.missed)
+    }
+  }
+}
+
+spec fn has_same_stock(a: Entry, b: Entry) -> Bool {
+  a.on_order == b.on_order
+    and a.ordered == b.ordered
+    and a.delivered == b.delivered
+    and a.delivered_so_far == b.delivered_so_far
+    and a.sold == b.sold
+    and a.spoiled == b.spoiled
+    and a.closing == b.closing
+}
+
+// Estimated demand that's never served leaves the stock as it would have been.
+proof fn stock_is_unmoved(run: Replay, bare: Replay, days: Size) {
+  require is_without_estimates(bare, run) and days <= run.entries.size
+  require every entry in run.entries { entry.sold <= entry.day.sold }
+
+  claim every i in 0..days { has_same_stock(run.entries[i], bare.entries[i]) }
+
+  if days > 0 {
+    stock_is_unmoved(run, bare, days - 1)
+    orders_carry_over(run, days - 1)
+    orders_carry_over(bare, days - 1)
+    spec a = run.entries[days - 1]
+    spec b = bare.entries[days - 1]
+    prove a.opening == b.opening and a.on_order == b.on_order
+    prove a.ordered == b.ordered
+    prove a.delivered == b.delivered
+    prove a.sold == b.sold
+    prove a.delivered_so_far == b.delivered_so_far
+    prove a.spoiled == b.spoiled
+    prove has_same_stock(a, b)
+  }
+}
+
+proof fn orders_carry_over(run: Replay, today: Size) {
+  require today < run.entries.size
+
+  spec entry = run.entries[today]
+  claim if run.entries.get(today - 1) is some(last) {
+    entry.on_order == last.on_order + last.ordered - last.delivered
+      and entry.delivered_so_far == last.delivered_so_far + entry.delivered
+  } else {
+    entry.on_order == 0 and entry.delivered_so_far == entry.delivered
   }
 }

@@ -68,6 +68,7 @@ pub fn Totals.new(run: Replay) -> Totals {
   claim result.missed.recorded == run.entries.sum(entry => max(entry.day.sold - entry.sold, 0))
   claim (result.missed.estimated > 0)
     == any entry in run.entries { entry.missed > max(entry.day.sold - entry.sold, 0) }
+  claim (result.sold.estimated > 0) == any entry in run.entries { entry.sold > entry.day.sold }
   claim result.empty_days == run.entries.count(entry => entry.closing + entry.spoiled == 0)
 
   entries = run.entries

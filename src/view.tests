@@ -52,7 +52,7 @@ test "days of unknown demand are counted and charted apart from estimated ones" 
 
 test "each key replays the history" {
   expect screen_after("1").contains("Missed sales ~8 ~10 +~2")
-  expect screen_after("14").contains("Missed sales ~8 0 -~8")
+  expect screen_after("14").contains("Missed sales ~8 ~0 -~8")
 }
 
 test "the arrows, Tab and Enter move between fields and change them" {
@@ -105,15 +105,15 @@ test "v shows each day, with estimates apart from recorded sales" {
 
 test "f finds a level, which Enter uses and Esc doesn't" {
   expect screen_after("f").contains("The lowest level that does is 12.")
-  expect screen_after("f\r").contains("Reorder level 4 12 ││ Missed sales ~8 0")
+  expect screen_after("f\r").contains("Reorder level 4 12 ││ Missed sales ~8 ~0")
   expect screen_after("f{escape}") == screen_after("")
 }
 
 test "the search is of the form's settings, and its figures are the ones that the form then shows" {
   keys = "\t\t\t0f"  // With no delay, a lower level will do.
   expect screen_after(keys).contains("The lowest level that does is 11.")
-  expect screen_after(keys).contains("Average stock 10.7")
-  expect screen_after("{keys}\r").contains("Average stock 6.8 10.7")
+  expect screen_after(keys).contains("Average stock ~10.7")
+  expect screen_after("{keys}\r").contains("Average stock 6.8 ~10.7")
 }
 
 test "the form can't be edited behind a dialog" {
