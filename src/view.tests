@@ -1,5 +1,7 @@
 // A Session runs the view with no terminal.
+import ./inputs { Product }
 import ./ledger
+import ./ordering { Number, Settings }
 import ./replay
 import ./samples { milk_bench }
 
@@ -215,4 +217,20 @@ test "the screen shows each figure under its own settings" (shop: samples.Shop, 
 fn day_cells(entry: replay.Entry) -> Text {
   missed = ledger.Column.missed.cell(entry)
   "{entry.ordered} {entry.delivered} {missed} {entry.spoiled} {entry.closing}"
+}
+
+// The day-by-day panel at 80 by 24, for a shop with daily deliveries of up to this many units.
+fn day_panel(target: Number, sales: [samples.Sales]) -> (Workbench, Text) {
+  settings = Settings { ..samples.daily_settings(), reorder_level: target, target_stock: target }
+  product = Product { ..milk_bench().product, opening_stock: target, settings }
+  var state = App(Workbench(product, samples.history_of(sales))), session = ui.Session.new((80, 24))
+  session.send_keys("v")
+  (_, panel) = render(edit session, edit state).cut_text("Day by day")
+  (state.bench, (panel else "").words().list().join(" "))
+}
+
+test "a shop that sells a thousand a day can read what it had left" {
+  (_, panel) = day_panel(3000, [:stocked(1500), :stocked(1500), :empty(0), :stocked(100)])
+  expect panel.contains("│ Wed 01-07 0 ~1500 ") and not panel.contains("…")
+  expect panel.contains(" 0 1500 │ │ Tue 01-06 ")
 }
