@@ -234,3 +234,28 @@ test "a shop that sells a thousand a day can read what it had left" {
   expect panel.contains("│ Wed 01-07 0 ~1500 ") and not panel.contains("…")
   expect panel.contains(" 0 1500 │ │ Tue 01-06 ")
 }
+
+fn largest_with(digits: Digit) -> Number { Number(10.pow(digits) - 1) }
+
+test "at 80 columns, a day's figures are whole and under their headings, whatever their size" (
+  target_digits: Digit,
+  days: List<(Digit, Bool)>,
+) {
+  sales = days.first_items(7).map(((digits, was_empty)) => if was_empty {
+    samples.Sales.empty(largest_with(digits))
+  } else {
+    samples.Sales.stocked(largest_with(digits))
+  })
+
+  (bench, panel) = day_panel(largest_with(target_digits), sales + [samples.Sales.empty(0)])
+  shown = ledger.Column.all.filter(kind => kind is not :sold and panel.words().has(kind.title))
+  expect shown.has(:missed) and shown.has(:closing) and not panel.contains("…")
+
+  headings = shown.map(kind => kind.title).join(" ")
+  expect panel.contains("│ Sold Est. {headings} {headings} │")
+  for entry in bench.before.replay.entries {
+    demand = "{entry.day.date}"[5..] + " {entry.day.sold} {ledger.estimate_cell(entry.day)}"
+    stock = shown.map(kind => kind.cell(entry)).join(" ")
+    expect panel.contains("{demand.trim()} {stock} {stock} │")
+  }
+}
