@@ -28,6 +28,7 @@
 - Sales rows may be in any order, but a missing or repeated day is refused. A day when the shop was closed needs a row that sold 0.
 - Numbers are whole, and have at most nine digits, so that totals stay exact.
 - A reorder level above the target, or a case of 0, shows no new figures and can't be saved. Nor can unchanged settings. Having no ordering days is allowed.
-- A figure that's too wide for the screen keeps its `~`, and ends in `…`. The saved change has it whole.
+- A total that's too wide for the comparison, which takes about 11 digits at 80 columns, keeps its `~` and ends in `…`. The saved change has it whole.
+- When a page of days is too wide for the screen, it leaves out In, then Order, and then Spoil, so that no figure is cut at 80 columns. A wider terminal and the saved change have them all.
 - The search's goal starts at 95%, and counts estimated demand.
 - q asks before it drops unsaved settings, and Ctrl-C doesn't.

@@ -9,22 +9,48 @@ import ./workbench { Workbench }
 
 pub const heading_rows = 2
 
-const columns = [Column.ordered, :delivered, :missed, :spoiled, :closing]
+// A figure that's cut short can't be read, so large figures get fewer columns. The last choice
+// fits a screen of 80 with any figures.
+const column_choices: List<List<Column>> = [
+  [:ordered, :delivered, :missed, :spoiled, :closing],
+  [:ordered, :missed, :spoiled, :closing],
+  [:missed, :spoiled, :closing],
+  [:missed, :closing],
+]
 
-pub fn show(bench: Workbench, first: Size, end: Size) {
-  before = bench.before.replay.entries[first..end]
-  ui.row(gap: 2, () => {
-    group("{bench.past.days[first].date.year}      Demand", () => {
-      column("", before, entry => short_date(entry))
-      column("Sold", before, entry => "{entry.day.sold}")
-      column("Est.", before, entry => estimate_cell(entry.day))
-    })
+const group_gap = 2
+const column_gap = 1
 
-    replay_group("Old settings", before)
-    if bench.after is some(after) {
-      replay_group("New settings", after.replay.entries[first..end])
-    }
+data Cells { title: Text, texts: List<Text> }
+data Group { title: Text, columns: List<Cells> }
+
+pub fn show(bench: Workbench, first: Size, end: Size, width: Size) {
+  tables = column_choices.map(kinds => groups_for(bench, first, end, kinds))
+  groups = tables.first_where(choice => table_width(choice) <= width) else tables[tables.size - 1]
+  ui.row(gap: group_gap, () => {
+    for group in groups { group.show() }
   })
+}
+
+fn groups_for(bench: Workbench, first: Size, end: Size, kinds: [Column]) -> List<Group> {
+  before = bench.before.replay.entries[first..end]
+  var groups: List<Group> = [demand_group(before), replay_group("Old settings", before, kinds)]
+  if bench.after is some(after) {
+    groups.push(replay_group("New settings", after.replay.entries[first..end], kinds))
+  }
+
+  groups
+}
+
+fn demand_group(entries: [Entry]) -> Group {
+  Group {
+    title: "{entries[0].day.date.year}      Demand",
+    columns: [
+      Cells { title: "", texts: entries.map(short_date) },
+      Cells { title: "Sold", texts: entries.map(entry => "{entry.day.sold}") },
+      Cells { title: "Est.", texts: entries.map(entry => estimate_cell(entry.day)) },
+    ],
+  }
 }
 
 fn short_date(entry: Entry) -> Text {
@@ -32,25 +58,38 @@ fn short_date(entry: Entry) -> Text {
   "{weekday_of(date).title} {date.month.zero_pad(2)}-{date.day.zero_pad(2)}"
 }
 
-fn replay_group(title: Str, entries: [Entry]) {
-  group(title, () => {
-    for kind in columns { column(kind.title, entries, entry => kind.cell(entry)) }
-  })
+fn replay_group(title: Str, entries: [Entry], kinds: [Column]) -> Group {
+  columns =
+    kinds.map(kind => Cells { title: kind.title, texts: entries.map(entry => kind.cell(entry)) })
+
+  Group { title, columns }
 }
 
-fn group(title: Str, children: fn()) {
+// All of the table's text is ASCII, so its size is its width.
+fn table_width(groups: [Group]) -> Int {
+  groups.sum(group => group.width() + group_gap) - group_gap
+}
+
+fn Group.width(self) -> Int {
+  max(@title.size, @columns.sum(cells => cells.width() + column_gap) - column_gap)
+}
+
+fn Cells.width(self) -> Int { max(@title.size, @texts.map(text => text.size).max() else 0) }
+
+fn Group.show(self) {
   ui.column(width: :fit, () => {
-    ui.label(title, style: Style { bold: true })
-    ui.row(gap: 1, children)
+    ui.label(@title, style: Style { bold: true })
+    ui.row(gap: column_gap, () => {
+      for cells in @columns { cells.show() }
+    })
   })
 }
 
 // Zeros are dimmed, so that the days on which something happened stand out.
-fn column(title: Str, entries: [Entry], cell: fn(Entry) -> Text) {
+fn Cells.show(self) {
   ui.column(width: :fit, () => {
-    ui.label(title, style: styles.muted, align: :right)
-    for entry in entries {
-      text = cell(entry)
+    ui.label(@title, style: styles.muted, align: :right)
+    for text in @texts {
       ui.label(
         text,
         style: if text == "0" { styles.muted } else { styles.of_figure(text) },

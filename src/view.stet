@@ -170,9 +170,9 @@ fn chart_panel(edit app: App) {
 
 fn days_panel(edit app: App) {
   title = "Day by day · ~ holds estimated demand"
-  ui.panel(title, height: :fill, padding: (1, 0), () => ui.with_size((_, rows) => {
+  ui.panel(title, height: :fill, padding: (1, 0), () => ui.with_size((columns, rows) => {
     (first, end) = page_of_days(edit app, max(rows - day_table.heading_rows, 1))
-    day_table.show(app.bench, first, end)
+    day_table.show(app.bench, first, end, columns)
   }))
 }
 

@@ -259,3 +259,14 @@ test "at 80 columns, a day's figures are whole and under their headings, whateve
     expect panel.contains("{demand.trim()} {stock} {stock} │")
   }
 }
+
+test "the columns that matter least give way first" {
+  (sold, headings) = each(
+    (Number(150), "Order In Miss Spoil Left"),
+    (Number(1500), "Order Miss Spoil Left"),
+    (Number(150_000), "Miss Spoil Left"),
+    (Number(499_999_998), "Miss Left"),
+  )
+  (_, panel) = day_panel(sold * 2, [:stocked(sold), :stocked(sold), :empty(0), :stocked(1)])
+  expect panel.contains("│ Sold Est. {headings} {headings} │")
+}
