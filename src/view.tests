@@ -270,3 +270,7 @@ test "the columns that matter least give way first" {
   (_, panel) = day_panel(sold * 2, [:stocked(sold), :stocked(sold), :empty(0), :stocked(1)])
   expect panel.contains("│ Sold Est. {headings} {headings} │")
 }
+
+test "Backspace erases a digit on a terminal that sends it as Ctrl-H" {
+  expect screen_after("14\x08").contains("Reorder level 4 1 ")
+}
