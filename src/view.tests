@@ -274,3 +274,18 @@ test "the columns that matter least give way first" {
 test "Backspace erases a digit on a terminal that sends it as Ctrl-H" {
   expect screen_after("14\x08").contains("Reorder level 4 1 ")
 }
+
+test "each key works however the terminal spells it" {
+  (before, usual, other) = each(
+    ("", "\x1b[A", "\x1bOA"),
+    ("", down, "\x1bOB"),
+    ("", right, "\x1bOC"),
+    ("", left, "\x1bOD"),
+    ("", "\x7f", "\x08"),
+    ("14sx", "\x7f", "\x08"),
+    ("v]", "\x1b[H", each("\x1bOH", "\x1b[1~", "\x1b[7~")),
+    ("v", "\x1b[F", each("\x1bOF", "\x1b[4~", "\x1b[8~")),
+  )
+  expect screen_after(before + usual) != screen_after(before)
+  expect screen_after(before + other) == screen_after(before + usual)
+}
