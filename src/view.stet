@@ -62,7 +62,9 @@ fn form_keys(edit app: App) {
 
   if ui.is_pressed(:left) or ui.is_pressed(:char('-')) { app.apply(:decrease) }
   if ui.is_pressed(:right) or ui.is_pressed(:char('+')) { app.apply(:increase) }
-  if ui.is_pressed(:backspace) { app.apply(:erase) }
+
+  // Some terminals send Backspace as Ctrl-H.
+  if ui.is_pressed(:backspace) or ui.is_pressed(:char('h'), mods: :ctrl) { app.apply(:erase) }
   for digit, char in "0123456789".char_list() {
     if ui.is_pressed(:char(char)) { app.apply(:digit(Digit(digit))) }
   }
