@@ -103,3 +103,12 @@ test "no ordering days and no shelf life are spelled out" {
   expect settings_lines(never_orders).last() == ("Ordering days", "none")
   expect method_note(Shelf { opening_stock: 0, life: none }).contains("nothing spoils")
 }
+
+test "the note on demand accounts for a day that outsold only its own weekday" {
+  past = history_of([Sales.stocked(2)] + samples.steady(6, 100) + [Sales.empty(10)])
+  expect estimate_cell(past.days[7]) == "~0"
+
+  note = demand_note(past.days).words().list().join(" ")
+  expect note.contains("Only those on its own weekday count, if there are any.")
+  expect note.contains("If none did, nothing is added (~0).")
+}
