@@ -124,9 +124,12 @@ fn demand_note(days: [Day]) -> Text {
   ])
   """
     {facts}
-    An empty day's demand is estimated from up to {days_compared} stocked days before it. It's
-    the average of those that sold at least as much, from its own weekday if that
-    is among them. It draws down the replayed stock, so it bears on every result.
+    An empty day's demand is estimated from up to {days_compared} stocked days before it. Only
+    those on its own weekday count, if there are any. The demand is the average of
+    the ones that sold at least as much, and the estimate is what that adds to the
+    recorded sales. If none did, nothing is added (~0). Estimated demand draws down
+    the replayed stock, so it can bear on figures that have no ~: the recorded sales
+    that are missed, and the stock in the balance and the ledgers.
     """
 }
 
