@@ -32,6 +32,12 @@ pub type App {
       and running.question.goal == @goal
   }
 
+  // The old settings and the history stay as they were read, and only a save counts as one.
+  claim every method {
+    identical(@bench.product, old @bench.product) and identical(@bench.past, old @bench.past)
+  }
+  claim every method except [save] { identical(@last_saved, old @last_saved) }
+
   // A reason is only asked for when there's a change to save.
   claim if @dialog is :save {
     @bench.form.settings() is some(settings) and settings != @bench.product.settings
@@ -39,6 +45,7 @@ pub type App {
 
 pub fn App.new(take bench: Workbench) -> App {
   claim identical(result.bench, bench)
+  claim result.last_saved is none
 
   App { bench }
 }

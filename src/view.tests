@@ -178,6 +178,12 @@ test "otherwise it asks first" {
   expect has_quit_after("{keys}y")
 }
 
+test "a save that's canceled doesn't count as one" {
+  var state = App(milk_bench()), session = ui.Session.new((80, 24))
+  session.send_keys("14s{escape}q", uses_alt: false)
+  expect render(edit session, edit state).contains("Quit without saving")
+}
+
 test "a pasted reason can't put extra lines or escape codes in the document" {
   var state = App(milk_bench()), session = ui.Session.new((80, 24))
   session.send_keys("14s")
