@@ -72,6 +72,13 @@ pub fn Search.is_done(self) -> Bool {
     every level in 0..=@question.settings.target_stock { @question.missed_at(level) > @most_missed }
   }
 
+  // It then has the closest of them all, and not just of those that it tried.
+  claim if result and not @meets_goal() {
+    every level in 0..=@question.settings.target_stock {
+      @question.missed_at(level) >= @question.missed_at(@best_level)
+    }
+  }
+
   @meets_goal() or @levels_tried > @question.settings.target_stock
 }
 
