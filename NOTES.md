@@ -3,6 +3,8 @@
 ## Open questions about the spec
 - **How is demand estimated?** The spec doesn't say. Only earlier days are used, since an estimate drawn from later sales would leak them into the replayed orders. That makes estimates low when the history opens on empty shelves.
 - **Which figures count as estimated?** Every result that estimates can have moved, since they can reverse it: at level 33 the sample spoils ~33, but 162 on its recorded sales alone, against 91 before. Two kinds of figure depend on them and have no `~`, so that it still tells estimated units from real ones: the recorded part of the missed sales, and the stock in the chart, the ledgers and the balance. The alternative is to mark those too, or to show a second replay without estimates.
+- **What about days when the shop was closed?** The sales file can't say so. A holiday with an empty shelf gets its weekday's usual demand, and counts as missed sales. The alternative is a column for closed days.
+- **When does typing start a new number?** After moving to a field, stepping with an arrow or using a search's answer. Otherwise digits add to it, so 33, a save and then 30 gives 3330. The alternative is to start afresh after any other key.
 - **What makes a reorder level suitable?** Taken to be the lowest that serves a share of demand which the planner chooses, with the other settings as they are in the form.
 - **Where does spoilage come from?** The five settings don't decide it, so the product's file gives a shelf life, with the opening stock and the old settings.
 - **How does a manager review a change?** By reading the saved document. The program doesn't approve or apply a change.

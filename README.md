@@ -76,4 +76,4 @@ These hold whenever the code returns. Each says where its proof stops.
 Arithmetic overflow, indexes, the range of each number that's read or typed, and that the workbench has at least one day to replay.
 
 ## What's only tested
-Besides the jobs named above: reading the product, typing in the form, the chart and its marks, the colors for better and worse, the title's counts of days, the document's stock balance and notes, and the question before quitting. Estimates and replays are compared with plain models. Saving is tested under crashes and disk faults, and with several planners at once.
+Besides the jobs named above: reading the product, typing in the form, how the settings are written on the screen and in the document, the chart and its marks, the colors for better and worse, the title's counts of days, the document's stock balance and notes, and the question before quitting. Estimates and replays are compared with plain models. Saving is tested under crashes and disk faults, and with several planners at once.
