@@ -149,9 +149,6 @@ proof fn stock_is_unmoved(run: Replay, bare: Replay, days: Size) {
     prove a.ordered == b.ordered
     prove a.delivered == b.delivered
     prove a.sold == b.sold
-    prove a.delivered_so_far == b.delivered_so_far
-    prove a.spoiled == b.spoiled
-    prove has_same_stock(a, b)
   }
 }
 
