@@ -21,10 +21,11 @@ fn with_files(scene: fn()) {
 
 fn open_milk() -> HostProcess { start_command("milk.json milk.csv", has_terminal: true) }
 
-fn screen(process: HostProcess) -> Text {
-  var pane = tui.Pane.new(80, 24, 0)
+// Returns the text on the screen, with one space between words.
+fn screen(process: HostProcess, columns: Size = 80, rows: Size = 24) -> Text {
+  var pane = tui.Pane.new(columns, rows, 0)
   _ = pane.push(process.terminal_output().bytes)
-  pane.frame(0).text()
+  pane.frame(0).text().words().list().join(" ")
 }
 
 fn press(process: HostProcess, keys: Str, expected: Str) {
@@ -119,4 +120,72 @@ test "whatever fails, an earlier change is kept, and a new one is whole or absen
 
 test "a key straight after Esc isn't lost" with scenarios {
   with_files(() => press(open_milk(), "f\x1bv", "Day by day"))
+}
+
+const yogurt_json: Str = embed "../sample/yogurt.json"
+const yogurt_csv: Str = embed "../sample/yogurt.csv"
+
+// Opens the sample, types these keys and waits until they've all been handled.
+fn on_sample(keys: Str, scene: fn(HostProcess)) {
+  files = [("yogurt.json", yogurt_json.bytes), ("yogurt.csv", yogurt_csv.bytes)]
+  scenarios.run(main, autostart: false, files: files, () => {
+    process = start_command("yogurt.json yogurt.csv", has_terminal: true)
+    press(process, "", "112 days replayed")
+    process.type_text(keys)
+    scenarios.wait(1s)
+    scene(process)
+  })
+}
+
+fn saved_yogurt() -> Text? {
+  read_file("changes/{time.date(Clock.now())}-greek-yogurt-500-g-1.txt")
+}
+
+test "a new number starts after reading the days" with scenarios {
+  on_sample("\x1b[B60vv72", process => {
+    expect screen(process).contains("Target stock 84 72 ")
+    expect screen(process).contains("Missed sales ~160 ~182 ")
+    expect screen(process).contains("Spoilage 91 ~47 ")
+  })
+}
+
+test "a new number starts after a save" with scenarios {
+  on_sample("33swhy\r30", process => {
+    expect screen(process).contains("Reorder level 24 30 ││ Missed sales ~160 ~128 ")
+    document = saved_yogurt() else panic("the change was saved")
+    expect document.words().list().join(" ").contains("Reorder level 24 33 changed")
+  })
+}
+
+test "a new number starts after a dialog, scrolling, a stray key or a refused save" with scenarios {
+  on_sample(each("33f\x1b30", "33q\x1b30", "33]30", "33x30", "24s30"), process => {
+    expect screen(process).contains("Reorder level 24 30 ")
+  })
+}
+
+test "digits that are typed in a dialog aren't typed in the field" with scenarios {
+  on_sample("3s12\x1b0", process => {
+    expect screen(process).contains("Reorder level 24 0 ") and saved_yogurt() is none
+  })
+}
+
+test "Backspace goes on with the number that's shown, whatever came before" with scenarios {
+  on_sample("33v\x7f5", process => {
+    expect screen(process).contains("Reorder level 24 35 ││ Missed sales ~160 ~82 ")
+  })
+}
+
+test "resizing the terminal and waiting don't end a number" with scenarios {
+  on_sample("3", process => {
+    process.resize(100, 30)
+    scenarios.wait(1h)
+    process.type_text("5")
+    expect becomes_true(1s, () => screen(process, 100, 30).contains("Reorder level 24 35 "))
+  })
+}
+
+test "a tenth digit is ignored, and doesn't end the number" with scenarios {
+  on_sample("\x1b[B12345678905", process => {
+    expect screen(process).contains("Target stock 84 123456789 ")
+  })
 }
