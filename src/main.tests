@@ -163,6 +163,13 @@ test "a new number starts after a dialog, scrolling, a stray key or a refused sa
   })
 }
 
+test "a new number starts after Ctrl-L, a paste or a key that has no name" with scenarios {
+  keypad_middle = "\x1b[E"
+  on_sample("33{each("\x0c", "\x1b[200~7\x1b[201~", keypad_middle)}30", process => {
+    expect screen(process).contains("Reorder level 24 30 ")
+  })
+}
+
 test "digits that are typed in a dialog aren't typed in the field" with scenarios {
   on_sample("3s12\x1b0", process => {
     expect screen(process).contains("Reorder level 24 0 ") and saved_yogurt() is none
