@@ -4,7 +4,6 @@
 - **How is demand estimated?** The spec doesn't say. Only earlier days are used, since an estimate drawn from later sales would leak them into the replayed orders. That makes estimates low when the history opens on empty shelves.
 - **Which figures count as estimated?** Every result that estimates can have moved, since they can reverse it: at level 33 the sample spoils ~33, but 162 on its recorded sales alone, against 91 before. Two kinds of figure depend on them and have no `~`, so that it still tells estimated units from real ones: the recorded part of the missed sales, and the stock in the chart, the ledgers and the balance. The alternative is to mark those too, or to show a second replay without estimates.
 - **What about days when the shop was closed?** The sales file can't say so. A holiday with an empty shelf gets its weekday's usual demand, and counts as missed sales. The alternative is a column for closed days.
-- **When does typing start a new number?** After moving to a field, stepping with an arrow or using a search's answer. Otherwise digits add to it, so 33, a save and then 30 gives 3330. The alternative is to start afresh after any other key.
 - **What makes a reorder level suitable?** Taken to be the lowest that serves a share of demand which the planner chooses, with the other settings as they are in the form.
 - **Where does spoilage come from?** The five settings don't decide it, so the product's file gives a shelf life, with the opening stock and the old settings.
 - **How does a manager review a change?** By reading the saved document. The program doesn't approve or apply a change.
@@ -18,6 +17,7 @@
 6. The evidence that I see and save is for the settings that are in the form.
 7. Saving never damages or replaces a change that was saved before.
 8. Stock is never sold after its shelf life, or thrown out before it.
+9. A number that I type is never joined to one that I typed before I pressed some other key.
 
 ## Other rules
 - A sale that's missed is lost, and isn't made up on a later day.
@@ -28,7 +28,9 @@
 - The share served has a `~` if any day of the history was empty. Missed sales have one if any demand was estimated, or any day is unknown. Their estimated part always does, and their recorded part never. The other results have one if that replay sold any estimated demand. A change has one if either of its figures does, unless it's "same". A day's sales or missed sales have one if any of them are estimated.
 - A replayed day has an empty shelf if nothing is left when selling ends, before spoilage is thrown out. Average stock is the mean closing stock. The share of demand served is rounded down.
 - Sales rows may be in any order, but a missing or repeated day is refused. A day when the shop was closed needs a row that sold 0.
-- Numbers are whole, and have at most nine digits, so that totals stay exact.
+- Numbers are whole, and have at most nine digits, so that totals stay exact. A tenth digit is ignored, and doesn't end the number. Nor does waiting, or resizing the terminal.
+- A paste ends a number, as a key that does nothing would. Keys that are typed in a dialog aren't typed in the field.
+- Backspace takes the last digit off the number that's shown, whatever came before it, and digits after it add to what's left.
 - A reorder level above the target, or a case of 0, shows no new figures and can't be saved. Nor can unchanged settings. Having no ordering days is allowed.
 - A total that's too wide for the comparison, which takes about 11 digits at 80 columns, keeps its `~` and ends in `…`. The saved change has it whole.
 - When a page of days is too wide for the screen, it leaves out In, then Order, and then Spoil, so that no figure is cut at 80 columns. A wider terminal and the saved change have them all.

@@ -47,6 +47,8 @@ The sample is a made-up shop. Use a terminal of at least 80 by 24. Press `f` and
 | s | Save the change, with a reason |
 | q | Quit |
 
+A digit starts a new number, unless the key just before it was a digit or Backspace in the same field.
+
 A saved change is a text file in `changes/`, or in the folder after `--out`. It has both sets of settings, their results, their stock balances, the method and both day-by-day ledgers. The product's file is never changed.
 
 ## Its files
@@ -76,4 +78,4 @@ These hold whenever the code returns. Each says where its proof stops.
 Arithmetic overflow, indexes, the range of each number that's read or typed, and that the workbench has at least one day to replay.
 
 ## What's only tested
-Besides the jobs named above: reading the product, typing in the form, how the settings are written on the screen and in the document, the chart and its marks, the colors for better and worse, the title's counts of days, the document's stock balance and notes, and the question before quitting. Estimates and replays are compared with plain models. Saving is tested under crashes and disk faults, and with several planners at once.
+Besides the jobs named above: reading the product, typing in the form, including when a new number starts, how the settings are written on the screen and in the document, the chart and its marks, the colors for better and worse, the title's counts of days, the document's stock balance and notes, and the question before quitting. Estimates, replays and typing are compared with plain models. Saving is tested under crashes and disk faults, and with several planners at once.

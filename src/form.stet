@@ -21,7 +21,7 @@ pub type Form {
   pub readonly delivery_delay: Number,
   pub readonly ordering_days: Set<Weekday>,
   pub readonly selected: Field = :reorder_level,
-  // The first digit replaces a field's number, and later ones add to it.
+  // A digit adds to the number straight after a digit or an erase, and otherwise replaces it.
   pub readonly is_typing: Bool = false,
 }
 
@@ -88,6 +88,7 @@ pub type Edit =
   | next_field
   | digit(Digit)
   | erase
+  | end_number
   | decrease
   | increase
   | set_level(Number)
@@ -101,6 +102,7 @@ pub fn Form.apply(edit self, change: Edit) {
     :digit(digit) if @selected is :ordering_days => @switch_day(digit)
     :digit(digit) => @change_number(number => if was_typing { number * 10 + digit } else { digit })
     :erase => @change_number(number => number / 10)
+    :end_number => {}
     :decrease => @change_number(number => number - 1)
     :increase => @change_number(number => number + 1)
     :set_level(level) => @reorder_level = level

@@ -19,6 +19,8 @@ const widest_comparison = 56
 const key_help = "↑↓ field  0-9 ←→ change  [ ] scroll  v view  f find level  s save  q quit"
 
 pub fn show(edit app: App, store: fn(Change) -> Text fails io.Error) {
+  typing_keys(edit app)
+
   ui.row(() => {
     settings_panel(app.bench)
     comparison_panel(app.bench)
@@ -62,12 +64,21 @@ fn form_keys(edit app: App) {
 
   if ui.is_pressed(:left) or ui.is_pressed(:char('-')) { app.apply(:decrease) }
   if ui.is_pressed(:right) or ui.is_pressed(:char('+')) { app.apply(:increase) }
+}
 
+// Any other key ends the number, so this has to come before every other shortcut.
+fn typing_keys(edit app: App) {
   // Some terminals send Backspace as Ctrl-H.
   if ui.is_pressed(:backspace) or ui.is_pressed(:char('h'), mods: :ctrl) { app.apply(:erase) }
   for digit, char in "0123456789".char_list() {
     if ui.is_pressed(:char(char)) { app.apply(:digit(Digit(digit))) }
   }
+
+  // Unlike `intercept_keys`, this also gets keys with no name, such as the keypad's middle.
+  ui.on_event(event => {
+    if event is :key(_, _) | :paste(_) | :unknown(_) { app.apply(:end_number) }
+    false
+  })
 }
 
 fn cell(text: Str, style: Style) {

@@ -123,6 +123,11 @@ test "the form can't be edited behind a dialog" {
   expect screen_after("14{each("f", "s", "q")}7+{down}{escape}") == screen_after("14")
 }
 
+test "a key that does nothing changes nothing on the screen, even in a dialog" {
+  keys = "14{each("", "f", "s", "q")}"
+  expect screen_after(keys + each("\x1b[E", "\x1bOP")) == screen_after(keys)
+}
+
 test "the arrows change the goal, and the search runs again" {
   expect screen_after("f{left.repeat(40)}").contains("The lowest level that does is 0.")
   expect screen_after("f{right.repeat(9)}").contains("◂ 100% ▸")
