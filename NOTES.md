@@ -1,12 +1,7 @@
 # Notes
 
 ## Open questions about the spec
-- **How is demand estimated?** The spec doesn't say. Only earlier days are used, since an estimate drawn from later sales would leak them into the replayed orders. That makes estimates low when the history opens on empty shelves.
-- **Which figures count as estimated?** Every result that estimates can have moved, since they can reverse it: at level 33 the sample spoils ~33, but 162 on its recorded sales alone, against 91 before. Two kinds of figure depend on them and have no `~`, so that it still tells estimated units from real ones: the recorded part of the missed sales, and the stock in the chart, the ledgers and the balance. The alternative is to mark those too, or to show a second replay without estimates.
-- **What about days when the shop was closed?** The sales file can't say so. A holiday with an empty shelf gets its weekday's usual demand, and counts as missed sales. The alternative is a column for closed days.
-- **What makes a reorder level suitable?** Taken to be the lowest that serves a share of demand which the planner chooses, with the other settings as they are in the form.
-- **Where does spoilage come from?** The five settings don't decide it, so the product's file gives a shelf life, with the opening stock and the old settings.
-- **How does a manager review a change?** By reading the saved document. The program doesn't approve or apply a change.
+None.
 
 ## Rules that must always hold
 1. A replayed order uses only what was known that day.
@@ -27,12 +22,14 @@
 - An empty day with no stocked day before it gets no estimate, and is marked `?`. It's replayed on its recorded sales, the title counts it as unknown, and the saved change warns that more may have been missed. One that outsold every comparable day is marked `~0`.
 - The share served has a `~` if any day of the history was empty. Missed sales have one if any demand was estimated, or any day is unknown. Their estimated part always does, and their recorded part never. The other results have one if that replay sold any estimated demand. A change has one if either of its figures does, unless it's "same". A day's sales or missed sales have one if any of them are estimated.
 - A replayed day has an empty shelf if nothing is left when selling ends, before spoilage is thrown out. Average stock is the mean closing stock. The share of demand served is rounded down.
-- Sales rows may be in any order, but a missing or repeated day is refused. A day when the shop was closed needs a row that sold 0.
+- The recorded part of the missed sales, and the stock in the chart, the ledgers and the balance, have no `~`, so that it still tells estimated units from real ones. The saved change says that estimates can bear on them.
+- Sales rows may be in any order, but a missing or repeated day is refused.
 - Numbers are whole, and have at most nine digits, so that totals stay exact. A tenth digit is ignored, and doesn't end the number. Nor does waiting, or resizing the terminal.
 - A paste ends a number, as a key that does nothing would. Keys that are typed in a dialog aren't typed in the field.
 - Backspace takes the last digit off the number that's shown, whatever came before it, and digits after it add to what's left.
 - A reorder level above the target, or a case of 0, shows no new figures and can't be saved. Nor can unchanged settings. Having no ordering days is allowed.
 - A total that's too wide for the comparison, which takes about 11 digits at 80 columns, keeps its `~` and ends in `…`. The saved change has it whole.
 - When a page of days is too wide for the screen, it leaves out In, then Order, and then Spoil, so that no figure is cut at 80 columns. A wider terminal and the saved change have them all.
-- The search's goal starts at 95%, and counts estimated demand.
+- The search keeps the other settings as they are in the form. Its goal starts at 95%, and counts estimated demand.
+- A manager reviews a change by reading the saved document. The program doesn't approve or apply it.
 - q asks before it drops unsaved settings, and Ctrl-C doesn't.

@@ -55,10 +55,12 @@ A saved change is a text file in `changes/`, or in the folder after `--out`. It 
 - **The product** is JSON, like [sample/yogurt.json](sample/yogurt.json): a name, the stock on the first morning, the shelf life and the current settings. Leave out `shelf_life_days` if it doesn't spoil.
 - **The sales** are CSV, like [sample/yogurt.csv](sample/yogurt.csv), with one row for each day: `date`, `sold`, and `shelf_empty`, which is `yes` if the shelf was empty at any time that day, and otherwise `no`.
 
+A day when the shop was closed is a row that sold 0, with `shelf_empty` as `no`. It counts as a stocked day, so it can lower later estimates, and orders and deliveries still happen on it.
+
 ## How it replays
 Each morning of an ordering day, if the stock on the shelf and on order is at or below the reorder level, it orders the fewest cases that reach the target. Then the day's delivery arrives, the oldest stock is sold first, and expired stock is thrown out.
 
-An empty day's demand is estimated from the last 56 stocked days before it. It takes those on the same weekday (or all, if there are none), and averages the ones that sold at least as much. The part above the recorded sales is kept apart, and a figure that holds any of it has a `~`. Once a replay has sold some of it, its stock and spoilage depend on the estimates, so those results have a `~` too. An empty day with no stocked day before it is unknown (`?`), and then missed sales and the share served are marked.
+An empty day's demand is estimated from the last 56 stocked days before it. It takes those on the same weekday (or all, if there are none), and averages the ones that sold at least as much. The part above the recorded sales is kept apart, and a figure that holds any of it has a `~`. Once a replay has sold some of it, its stock and spoilage depend on the estimates, so those results have a `~` too. An empty day with no stocked day before it is unknown (`?`), and then missed sales and the share served are marked. Later days are never used, so estimates are low when a history opens on empty shelves.
 
 ## What's proved
 These hold whenever the code returns. Each says where its proof stops.

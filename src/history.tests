@@ -27,6 +27,10 @@ test "other empty days don't drag an estimate down" {
   expect last_demand(weeks([:stocked(10), :empty(1)]) + [:empty(0)]) == :estimated(10)
 }
 
+test "a closed day counts as stocked, so it can lower an estimate" {
+  expect last_demand(weeks([:stocked(10), :stocked(0)]) + [:empty(0)]) == :estimated(5)
+}
+
 test "with no stocked day on that weekday, the others are used" {
   expect last_demand([:stocked(4), :stocked(8), :empty(1)]) == :estimated(5)
 }
