@@ -74,6 +74,9 @@ fn typing_keys(edit app: App) {
     if ui.is_pressed(:char(char)) { app.apply(:digit(Digit(digit))) }
   }
 
+  // Each handler that's offered a key costs a pass of the view.
+  if not app.bench.form.is_typing { return }
+
   // Unlike `intercept_keys`, this also gets keys with no name, such as the keypad's middle.
   ui.on_event(event => {
     if event is :key(_, _) | :paste(_) | :unknown(_) { app.apply(:end_number) }
