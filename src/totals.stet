@@ -101,11 +101,12 @@ pub fn Totals.demand(self) -> Units {
 }
 
 // In tenths of a percent. It's rounded down, so that 100% means that nothing was missed.
-pub fn Totals.served_tenths(self) -> Int {
-  demand = @demand().total()
+pub fn share_tenths(sold: Int, demand: Int) -> Int {
   if demand == 0 { return 1000 }
-  @sold.total().mul_div(1000, demand, :down) else panic("a share is at most the whole")
+  sold.mul_div(1000, demand, :down) else panic("a share is at most the whole")
 }
+
+pub fn Totals.served_tenths(self) -> Int { share_tenths(@sold.total(), @demand().total()) }
 
 pub fn Totals.average_stock_tenths(self) -> Int {
   require @days > 0
