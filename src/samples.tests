@@ -41,7 +41,7 @@ pub fn daily_settings() -> Settings {
 }
 
 // Generated numbers are kept close together, so that orders, shortages and expiry all meet.
-type Few = Int where 0 <= it <= 12
+pub type Few = Int where 0 <= it <= 12
 
 pub data Shop {
   opening_stock: Few,
@@ -77,6 +77,12 @@ pub fn Shop.sales(self) -> List<Sales> {
   })
 
   sales + sales + sales
+}
+
+// The same pattern, for as many days as it takes to fill several periods.
+pub fn Shop.sales_over(self, days: Size) -> List<Sales> {
+  sales = @sales() + [Sales.stocked(3)]
+  List.filled_by(days, day => sales[day % sales.size])
 }
 
 pub fn Shop.past(self) -> History { history_of(@sales()) }
