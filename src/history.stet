@@ -64,6 +64,14 @@ pub fn History.add(edit self, date: Date, sold: Number, was_empty: Bool) {
   if not was_empty { @stocked_days.push(day) }
 }
 
+// The history as it stood after this many days.
+pub fn History.first_days(self, count: Size) -> History {
+  require count <= @days.size
+
+  days = @days[..count]
+  History { days, stocked_days: days.filter(day => not day.was_empty()) }
+}
+
 // Demand was at least what was sold, so slower days say nothing about this one and are left out of
 // the average.
 fn estimate(stocked_days: [Day], date: Date, sold: Number) -> Demand {

@@ -72,3 +72,8 @@ test "matches the estimate that README.md describes" (pattern: List<(u8, Bool)>)
     }
   }
 }
+
+test "the first days of a history are the history of those days" (shop: samples.Shop, days: u8) {
+  count = days % (shop.sales().size + 1)
+  expect shop.past().first_days(count) == history_of(shop.sales()[..count])
+}

@@ -4,7 +4,9 @@ import ./change { Change }
 import ./history { History }
 import ./inputs
 import ./ordering { Number, Positive, Settings, Weekday }
-import ./replay { Shelf }
+import ./pair_search { Question }
+import ./recommendation { Inquiry, Recommendation }
+import ./replay { Replay, Shelf }
 import ./workbench { Workbench }
 
 // One day's sales, on a shelf that stayed stocked or went empty.
@@ -86,6 +88,13 @@ pub fn Shop.sales_over(self, days: Size) -> List<Sales> {
 }
 
 pub fn Shop.past(self) -> History { history_of(@sales()) }
+
+// The question's own settings stand for the old ones.
+pub fn recommend(question: Question) -> Recommendation {
+  var inquiry = Inquiry(question)
+  while not inquiry.is_done() { inquiry.advance(100) }
+  Recommendation(inquiry, Replay(question.shelf, question.settings, question.past))
+}
 
 pub const milk_json =
   `{"name": "Milk 1 L", "opening_stock": 12, "shelf_life_days": 4, "settings": {`
