@@ -58,6 +58,11 @@ pub fn Measure.figure(self, totals: Totals) -> Text {
   @format(@value(totals), @holds_estimate(totals))
 }
 
+// Another number from the same replay, written and marked as this measure is.
+pub fn Measure.figure_like(self, value: Size, totals: Totals) -> Text {
+  @format(value, @holds_estimate(totals))
+}
+
 pub fn Measure.change(self, before: Totals, after: Totals) -> Text {
   difference = @value(after) - @value(before)
   if difference == 0 { return "same" }

@@ -28,10 +28,18 @@ pub fn Inquiry.advance(edit self, days: Size) {
 }
 
 // What one replay of the whole history came to.
-pub type Results { pub readonly totals: Totals, pub readonly periods: List<Period> }
+pub type Results {
+  pub readonly totals: Totals,
+  pub readonly periods: List<Period>,
+  pub readonly orders: Size,
+}
 
 fn Results.new(run: Replay) -> Results {
-  Results { totals: Totals(run), periods: periods_of(run.entries) }
+  Results {
+    totals: Totals(run),
+    periods: periods_of(run.entries),
+    orders: run.entries.count(entry => entry.ordered > 0),
+  }
 }
 
 pub fn Results.worst_period(self) -> Period {

@@ -7,6 +7,7 @@ import ./ordering { Number, Positive, Settings, Weekday }
 import ./pair_search { Question }
 import ./recommendation { Inquiry, Recommendation }
 import ./replay { Replay, Shelf }
+import ./search { Goal }
 import ./workbench { Workbench }
 
 // One day's sales, on a shelf that stayed stocked or went empty.
@@ -94,6 +95,20 @@ pub fn recommend(question: Question) -> Recommendation {
   var inquiry = Inquiry(question)
   while not inquiry.is_done() { inquiry.advance(100) }
   Recommendation(inquiry, Replay(question.shelf, question.settings, question.past))
+}
+
+// Tea comes at once, in single units, and never spoils.
+pub fn tea_advice(sales: [Sales], goal: Goal) -> Recommendation {
+  settings = Settings {
+    reorder_level: 10,
+    target_stock: 20,
+    case_size: 1,
+    delivery_delay: 0,
+    ordering_days: Set.of(Weekday.all),
+  }
+
+  shelf = Shelf { opening_stock: 10, life: none }
+  recommend(Question { shelf, settings, past: Frozen.of(history_of(sales)), goal, limit: 20 })
 }
 
 pub const milk_json =

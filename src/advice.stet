@@ -1,0 +1,57 @@
+// A recommendation, worded once for both the screen and the saved change.
+import ./comparison { Measure }
+import ./ordering { Number }
+import ./pair_search { Pair }
+import ./periods { Period }
+import ./recommendation { Recommendation, Results, trial_days }
+
+pub table Row   | title: Str {
+  served        | Measure.served.title
+  worst_period  | "Worst period"
+  missed        | Measure.missed.title
+  average_stock | Measure.average_stock.title
+  spoilage      | Measure.spoilage.title
+  orders        | "Orders placed"
+}
+
+pub fn Row.figure(self, results: Results) -> Text {
+  totals = results.totals
+  match self {
+    :served => Measure.served.figure(totals)
+    :worst_period => share_in(results.worst_period(), results)
+    :missed => Measure.missed.figure(totals)
+    :average_stock => Measure.average_stock.figure(totals)
+    :spoilage => Measure.spoilage.figure(totals)
+    :orders => Measure.spoilage.figure_like(results.orders, totals)
+  }
+}
+
+// A period's share is marked whenever the whole replay's is.
+pub fn share_in(period: Period, results: Results) -> Text {
+  Measure.served.figure_like(period.served_tenths(), results.totals)
+}
+
+fn named(pair: Pair) -> Text { "level {pair.level} and target {pair.target}" }
+
+pub fn limit_line(limit: Number) -> Text { "Limit: a target of {limit}" }
+
+pub fn pair_line(advised: Recommendation) -> Text { "Recommended: {named(advised.pair)}" }
+
+pub fn verdict(advised: Recommendation) -> Str {
+  if advised.meets_goal() {
+    "This pair meets the goal in every period."
+  } else {
+    "No pair up to the limit meets the goal in every period.\nThis is the closest."
+  }
+}
+
+pub fn trial_note(advised: Recommendation) -> Text {
+  trial = advised.trial else return "A trial needs {trial_days} days of sales."
+  unseen = trial.results.last_period()
+  outcome = if unseen.meets(advised.question.goal) { "met" } else { "fell short of" }
+  """
+    Trial: the same rules, on the history without its last period,
+    chose {named(trial.pair)}.
+    In that period it served {share_in(unseen, trial.results)}, and {outcome} the goal.
+    """
+}
