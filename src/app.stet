@@ -4,13 +4,24 @@ import time
 import ./change { Change }
 import ./form { Edit }
 import ./ordering { Settings }
+import ./pair_search
+import ./recommendation { Inquiry, Recommendation }
 import ./search { Goal, Question, Search }
 import ./workbench { Workbench, is_outcome_of }
 
 // A search replays about this many days between one frame and the next.
 const days_per_slice = 200_000
 
-pub type Dialog = closed | search(Search) | save | quit
+// This is enough to recommend at once for a few months and a limit of about 100.
+const days_per_inquiry_slice = 500_000
+
+pub type Dialog =
+  | closed
+  | search(Search)
+  | inquiry(Inquiry)  // It becomes a recommendation when it's done.
+  | recommendation(Frozen<Recommendation>)
+  | save
+  | quit
 
 pub type Notice = saved(file: Text) | refused(why: Text)
 
@@ -71,14 +82,18 @@ pub fn App.scroll(edit self, days: Int, page: Size) {
   @first_day = (first + days).clamp(0, max(@bench.past.days.size - page, 0))
 }
 
-// The search replaces the reorder level, so one that's above the target doesn't stand in its way.
+// A search replaces the reorder level, so one that's above the target doesn't stand in its way.
+fn App.settings_to_search(self) -> Settings? {
+  var any_level = copy @bench.form
+  any_level.apply(:set_level(0))
+  any_level.settings()
+}
+
 pub fn App.start_search(edit self) {
   claim identical(@bench, old @bench)
   claim @bench.form.case_size == 0 or @dialog is :search(_)
 
-  var any_level = copy @bench.form
-  any_level.apply(:set_level(0))
-  settings = any_level.settings() else return
+  settings = @settings_to_search() else return
   question = Question { shelf: @bench.product.shelf(), settings, past: @bench.past, goal: @goal }
   @dialog = :search(Search(question))
   @continue_search()
@@ -90,9 +105,10 @@ pub fn App.continue_search(edit self) {
 
 pub fn App.change_goal(edit self, step: Int) {
   goal = Goal.of(@goal + step) else return
+  is_recommending = @dialog is :inquiry(_) | :recommendation(_)
   @dialog = :closed
   @goal = goal
-  @start_search()
+  if is_recommending { @start_inquiry() } else { @start_search() }
 }
 
 pub fn App.use_found_level(edit self) {
@@ -103,6 +119,31 @@ pub fn App.use_found_level(edit self) {
   }
 
   if @dialog is :search(found) and found.is_done() { @apply(:set_level(found.best_level)) }
+}
+
+pub fn App.start_inquiry(edit self) {
+  settings = @settings_to_search() else return
+  @dialog = :inquiry(Inquiry(pair_search.Question {
+    shelf: @bench.product.shelf(),
+    settings,
+    past: @bench.past,
+    goal: @goal,
+    limit: max(@bench.product.settings.target_stock, settings.target_stock),
+  }))
+
+  @continue_inquiry()
+}
+
+pub fn App.continue_inquiry(edit self) {
+  if edit @dialog is :inquiry(running) { running.advance(days_per_inquiry_slice) }
+  if @dialog is :inquiry(finished) and finished.is_done() {
+    @dialog = :recommendation(Frozen.of(Recommendation(finished, @bench.before.replay)))
+  }
+}
+
+pub fn App.accept_recommendation(edit self) {
+  :recommendation(advised) = @dialog else return
+  @apply(:set_pair(advised.pair.level, advised.pair.target))
 }
 
 pub fn App.start_saving(edit self) {

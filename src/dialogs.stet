@@ -2,13 +2,20 @@
 import io
 import time
 import extra/term_ui as ui
+import ./advice { Row }
 import ./app { App }
 import ./change { Change }
 import ./comparison { Measure }
+import ./pair_search { PairSearch, Question }
+import ./recommendation { Recommendation, Results }
 import ./search { Search }
 import ./styles
+import ./totals { share_tenths }
 
 const width: ui.Length = :fixed(60)
+
+// At 80 columns, this leaves no part of a figure showing beside the dialog.
+const wide: ui.Length = :fixed(76)
 
 pub fn search_dialog(edit app: App, running: Search) {
   ui.dialog("search", "Find a reorder level", width: width, gap: 1, () => {
@@ -23,11 +30,15 @@ pub fn search_dialog(edit app: App, running: Search) {
       if ui.every("slice", 1ms) { app.continue_search() }
     }
 
-    if ui.is_pressed(:left, help: "lower") { app.change_goal(-1) }
-    if ui.is_pressed(:right, help: "higher") { app.change_goal(1) }
-    if ui.is_pressed(:escape, help: "cancel") { app.close_dialog() }
-    ui.key_help()
+    goal_keys(edit app)
   })
+}
+
+fn goal_keys(edit app: App) {
+  if ui.is_pressed(:left, help: "lower") { app.change_goal(-1) }
+  if ui.is_pressed(:right, help: "higher") { app.change_goal(1) }
+  if ui.is_pressed(:escape, help: "cancel") { app.close_dialog() }
+  ui.key_help()
 }
 
 fn search_result(finished: Search) {
@@ -46,6 +57,63 @@ fn search_result(finished: Search) {
         ui.label(measure.title, width: :fill)
         ui.label(figure, style: styles.of_figure(figure))
       })
+    }
+  })
+}
+
+pub fn inquiry_dialog(edit app: App, running: PairSearch) {
+  question_dialog(running.question, () => {
+    (tried, pairs) = (running.pairs_tried(), running.pair_count())
+    ui.label("Tried {tried} of {pairs} pairs")
+
+    // There can be more pairs than a bar can count.
+    ui.progress_bar(share_tenths(tried, pairs), 1000)
+    if ui.every("slice", 1ms) { app.continue_inquiry() }
+    goal_keys(edit app)
+  })
+}
+
+pub fn recommendation_dialog(edit app: App, advised: Recommendation) {
+  question_dialog(advised.question, () => {
+    ui.column(() => {
+      ui.label(advice.pair_line(advised))
+      style = if advised.meets_goal() { styles.good } else { styles.warning }
+      ui.text(advice.verdict(advised), style: style)
+    })
+
+    ui.row(gap: 3, () => {
+      ui.column(width: :fit, () => {
+        ui.label("")
+        for row in Row.all { ui.label(row.title) }
+      })
+
+      results_column("Old", advised.before)
+      results_column("Recommended", advised.after)
+    })
+
+    ui.text(advice.trial_note(advised))
+    if ui.is_pressed(:enter, help: "use it") { app.accept_recommendation() }
+    goal_keys(edit app)
+  })
+}
+
+fn question_dialog(question: Question, children: fn()) {
+  ui.dialog("recommend", "Recommend a level and a target", width: wide, gap: 1, () => {
+    ui.column(() => {
+      ui.label("Goal: serve at least ◂ {question.goal}% ▸ of demand in every period")
+      ui.label(advice.limit_line(question.limit))
+    })
+
+    children()
+  })
+}
+
+fn results_column(heading: Str, results: Results) {
+  ui.column(width: :fit, () => {
+    ui.label(heading, style: styles.muted, align: :right)
+    for row in Row.all {
+      figure = row.figure(results)
+      ui.label(figure, style: styles.of_figure(figure), align: :right)
     }
   })
 }

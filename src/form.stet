@@ -92,6 +92,7 @@ pub type Edit =
   | decrease
   | increase
   | set_level(Number)
+  | set_pair(level: Number, target: Number)
 
 pub fn Form.apply(edit self, change: Edit) {
   was_typing = @is_typing
@@ -106,6 +107,7 @@ pub fn Form.apply(edit self, change: Edit) {
     :decrease => @change_number(number => number - 1)
     :increase => @change_number(number => number + 1)
     :set_level(level) => @reorder_level = level
+    :set_pair(level, target) => (@reorder_level, @target_stock) = (level, target)
   }
 }
 

@@ -126,11 +126,13 @@ const yogurt_json: Str = embed "../sample/yogurt.json"
 const yogurt_csv: Str = embed "../sample/yogurt.csv"
 
 // Opens the sample, types these keys and waits until they've all been handled.
-fn on_sample(keys: Str, scene: fn(HostProcess)) {
-  files = [("yogurt.json", yogurt_json.bytes), ("yogurt.csv", yogurt_csv.bytes)]
+fn on_sample(keys: Str, scene: fn(HostProcess)) { on_files(yogurt_json, yogurt_csv, keys, scene) }
+
+fn on_files(product: Str, sales: Str, keys: Str, scene: fn(HostProcess)) {
+  files = [("yogurt.json", product.bytes), ("yogurt.csv", sales.bytes)]
   scenarios.run(main, autostart: false, files: files, () => {
     process = start_command("yogurt.json yogurt.csv", has_terminal: true)
-    press(process, "", "112 days replayed")
+    press(process, "", "{sales.lines().size - 1} days replayed")
     process.type_text(keys)
     scenarios.wait(1s)
     scene(process)
@@ -194,5 +196,136 @@ test "resizing the terminal and waiting don't end a number" with scenarios {
 test "a tenth digit is ignored, and doesn't end the number" with scenarios {
   on_sample("\x1b[B12345678905", process => {
     expect screen(process).contains("Target stock 84 123456789 ")
+  })
+}
+
+const down = "\x1b[B"
+const right = "\x1b[C"
+const left = "\x1b[D"
+const escape = "\x1b"
+
+// Waits for a recommendation, and returns the text inside its dialog.
+fn recommendation(process: HostProcess) -> Text {
+  expect becomes_true(1s, () => screen(process).contains("enter use it"))
+  var pane = tui.Pane.new(80, 24, 0)
+  _ = pane.push(process.terminal_output().bytes)
+  inside = pane.frame(0).text().lines().map(line => {
+    var text = ""
+    for char in line.char_list().first_items(77).last_items(74) { text.push_char(char) }
+    text
+  })
+
+  inside.join(" ").words().list().join(" ")
+}
+
+// The rows of a recommendation's table, from each side's figures in the ticket's order.
+fn results(before: Str, after: Str) -> Text {
+  titles =
+    "Demand served,Worst period,Missed sales,Average stock,Spoilage,Orders placed".split(',').list()
+  (was, now) = (before.words().list(), after.words().list())
+  "Old Recommended " + List.filled_by(titles.size, i => "{titles[i]} {was[i]} {now[i]}").join(" ")
+}
+
+const old_yogurt = "~86.0% ~73.3% ~160 31.1 91 13"
+const meets = "This pair meets the goal in every period."
+const closest = "No pair up to the limit meets the goal in every period. This is the closest."
+
+// All that's said of the sample, after its goal.
+fn yogurt_advice() -> Text {
+  "of demand in every period Limit: a target of 84 Recommended: level 49 and target 61 {meets} "
+    + results(old_yogurt, "~97.9% ~95.2% ~23 ~25.9 ~8 ~33")
+    + " Trial: the same rules, on the history without its last period, chose level 36 and target 54."
+    + " In that period it served ~75.8%, and fell short of the goal."
+}
+
+test "r recommends a pair, which Escape leaves out of the form" with scenarios {
+  on_sample("r", process => {
+    expect recommendation(process).contains("◂ 95% ▸ {yogurt_advice()}")
+    press(process, escape, "Reorder level 24 24 ")
+    expect screen(process).contains("Target stock 84 84 ")
+
+    // The old target is still the limit, and the level that's now above the target is no obstacle.
+    press(process, "{down}10", "Target stock 84 10 ")
+    process.type_text("r")
+    expect recommendation(process).contains(yogurt_advice())
+  })
+}
+
+test "Enter puts the pair in the form" with scenarios {
+  on_sample("r\r", process => {
+    expect screen(process).contains("Reorder level 24 49 ││ Missed sales ~160 ~23 ")
+    expect screen(process).contains("Target stock 84 61 ")
+  })
+}
+
+test "the arrows change the goal, which r shares with f" with scenarios {
+  on_sample("r{right.repeat(5)}", process => {
+    shown = recommendation(process)
+    expect shown.contains("◂ 100% ▸") and shown.contains("level 55 and target 68 {meets}")
+    expect shown.contains(results(old_yogurt, "~100.0% ~100.0% ~0 ~32.0 ~20 ~34"))
+    expect shown.contains("chose level 41 and target 57. In that period it served ~86.4%")
+    press(process, "{escape}f", "Find a reorder level")
+    expect screen(process).contains("◂ 100% ▸")
+  })
+}
+
+test "when no pair meets the goal, a higher target in the form raises the limit" with scenarios {
+  on_sample("{down.repeat(3)}5r", process => {
+    shown = recommendation(process)
+    expect shown.contains("target of 84 Recommended: level 79 and target 83 {closest}")
+    expect shown.contains(results(old_yogurt, "~96.5% ~90.8% ~40 ~23.6 ~5 ~47"))
+
+    press(process, "{escape}{down.repeat(3)}150r", "target of 150")
+    raised = recommendation(process)
+    expect raised.contains("target of 150 Recommended: level 75 and target 99 {meets}")
+    expect raised.contains(results(old_yogurt, "~98.0% ~96.2% ~22 ~29.6 ~13 ~27"))
+  })
+}
+
+test "with no ordering days, the closest pair is the lowest" with scenarios {
+  on_sample("{down.repeat(4)}135r", process => {
+    shown = recommendation(process)
+    expect shown.contains("Recommended: level 0 and target 0 {closest}")
+    expect shown.contains(results(old_yogurt, "~5.2% ~0.0% ~1083 1.7 0 0"))
+  })
+}
+
+test "other sales in the last period change the advice, and not the trial's pair" with scenarios {
+  lines = yogurt_csv.lines()
+  quiet = lines.last_items(28).map(line => "{line.cut(',').0},5,no\n").join("")
+  on_files(yogurt_json, lines[..lines.size - 28].join("\n") + "\n" + quiet, "r", process => {
+    shown = recommendation(process)
+    expect shown.contains("Recommended: level 50 and target 54")
+    expect shown.contains("chose level 36 and target 54. In that period it served ~92.8%")
+  })
+}
+
+const tea_json = `{"name": "Tea", "opening_stock": 10, "settings": {`
+  + `"reorder_level": 10, "target_stock": 20, "case_size": 1, "delivery_delay": 0, `
+  + `"ordering_days": ["mon", "tue", "wed", "thu", "fri", "sat", "sun"]}}`
+
+// It sells 5 a day, and then 10.
+fn tea_csv(quiet_days: Size, busy_days: Size) -> Text {
+  "date,sold,shelf_empty\n"
+    + List
+      .filled_by(quiet_days + busy_days, day => {
+        "{samples.date_of(day)},{if day < quiet_days { 5 } else { 10 }},no\n"
+      })
+      .join("")
+}
+
+test "a shop that was never empty gets advice with no marks" with scenarios {
+  on_files(tea_json, tea_csv(32, 28), "r{left.repeat(5)}", process => {
+    shown = recommendation(process)
+    expect shown.contains("◂ 90% ▸") and shown.contains("level 0 and target 9 {meets}")
+    expect shown.contains(results("100.0% 100.0% 0 11.3 0 44", "90.2% 90.0% 43 1.1 0 43"))
+    expect shown.contains("chose level 0 and target 5. In that period it served 50.0%")
+  })
+}
+
+test "55 days get advice, but no trial" with scenarios {
+  on_files(tea_json, tea_csv(28, 27), "r", process => {
+    shown = recommendation(process)
+    expect shown.contains("level 0 and target 10") and shown.contains("A trial needs 56 days")
   })
 }

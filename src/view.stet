@@ -16,7 +16,7 @@ import ./workbench { Workbench }
 const form_width = 37
 const cell_width = 9
 const widest_comparison = 56
-const key_help = "↑↓ field  0-9 ←→ change  [ ] scroll  v view  f find level  s save  q quit"
+const key_help = "↑↓ field  0-9 ←→ edit  [ ] scroll  v view  f find  r recommend  s save  q quit"
 
 pub fn show(edit app: App, store: fn(Change) -> Text fails io.Error) {
   typing_keys(edit app)
@@ -32,6 +32,7 @@ pub fn show(edit app: App, store: fn(Change) -> Text fails io.Error) {
   form_keys(edit app)
   if ui.is_pressed(:char('v')) { app.shows_days = not app.shows_days }
   if ui.is_pressed(:char('f')) { app.start_search() }
+  if ui.is_pressed(:char('r')) { app.start_inquiry() }
   if ui.is_pressed(:char('s')) { app.start_saving() }
   if ui.is_pressed(:char('q')) {
     if app.has_unsaved_change() { app.confirm_quitting() } else { ui.quit() }
@@ -40,6 +41,8 @@ pub fn show(edit app: App, store: fn(Change) -> Text fails io.Error) {
   match app.dialog {
     :closed => {}
     :search(running) => dialogs.search_dialog(edit app, running)
+    :inquiry(running) => dialogs.inquiry_dialog(edit app, running.choice)
+    :recommendation(advised) => dialogs.recommendation_dialog(edit app, copy advised)
     :save => dialogs.save_dialog(edit app, store)
     :quit => dialogs.quit_dialog(edit app)
   }

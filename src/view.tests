@@ -120,11 +120,11 @@ test "the search is of the form's settings, and its figures are the ones that th
 }
 
 test "the form can't be edited behind a dialog" {
-  expect screen_after("14{each("f", "s", "q")}7+{down}{escape}") == screen_after("14")
+  expect screen_after("14{each("f", "r", "s", "q")}7+{down}{escape}") == screen_after("14")
 }
 
 test "a key that does nothing changes nothing on the screen, even in a dialog" {
-  keys = "14{each("", "f", "s", "q")}"
+  keys = "14{each("", "f", "r", "s", "q")}"
   expect screen_after(keys + each("\x1b[E", "\x1bOP")) == screen_after(keys)
 }
 
@@ -149,6 +149,44 @@ test "a long search shows its progress, offers nothing early, and can be cancele
   session.send_keys(escape)
   expect not render(edit session, edit state).contains("levels")
   expect state.bench.form.reorder_level == 4
+}
+
+test "the key help names every key, and is whole at 80 columns" {
+  expect screen_after("").ends_with(key_help.words().list().join(" "))
+  expect key_help.contains("r recommend")
+}
+
+test "with a case of 0, neither search opens" {
+  expect screen_after("\t\t0{each("f", "r")}") == screen_after("\t\t0")
+}
+
+test "a long search for a pair shows its progress, offers nothing early, and can be canceled" {
+  var state = App(milk_bench()), session = ui.Session.new((80, 24))
+  session.send_keys("\t999999999r\r")
+  first = render(edit session, edit state)
+  expect first.contains("of 500000000500000000 pairs") and not first.contains("use it")
+
+  session.advance(1ms)
+  expect render(edit session, edit state) != first
+
+  session.send_keys(right)
+  expect render(edit session, edit state).contains("◂ 96% ▸ of demand in every period")
+
+  session.send_keys(escape)
+  expect not render(edit session, edit state).contains("pairs")
+  expect state.bench.form.reorder_level == 4 and state.bench.form.target_stock == 999_999_999
+}
+
+test "the recommendation is whole at 80 by 24, even with huge figures" {
+  sales = samples.steady(3, 999_999_999) + List.filled(3000, samples.Sales.empty(1))
+  var state = App(Workbench(milk_bench().product, samples.history_of(sales)))
+  state.start_inquiry()
+  while state.dialog is :inquiry(_) { state.continue_inquiry() }
+  var session = ui.Session.new((80, 24))
+  screen = render(edit session, edit state).words().list().join(" ")
+  expect screen.contains("Recommend a level and a target") and screen.contains("escape cancel")
+  expect screen.contains("This is the closest.") and screen.contains("fell short of the goal.")
+  expect screen.contains("│ Missed sales ~3002999966121 ~30029999")
 }
 
 test "s saves the form's settings with a reason, in which letters aren't commands" {
