@@ -34,6 +34,7 @@ pub type App {
   pub notice: Notice? = none,  // It's shown until the next key.
   first_day: Size = 0,
   last_saved: Settings? = none,
+  last_accepted: Frozen<Recommendation>? = none,
 }
   // A search that's on the screen is always about the form that's behind it.
   claim if @dialog is :search(running) {
@@ -143,7 +144,14 @@ pub fn App.continue_inquiry(edit self) {
 
 pub fn App.accept_recommendation(edit self) {
   :recommendation(advised) = @dialog else return
+  @last_accepted = advised
   @apply(:set_pair(advised.pair.level, advised.pair.target))
+}
+
+// A recommendation is only evidence for the very settings that it left in the form.
+fn App.recommendation_for(self, settings: Settings) -> Frozen<Recommendation>? {
+  accepted = try @last_accepted
+  if accepted.settings() == settings { accepted } else { none }
 }
 
 pub fn App.start_saving(edit self) {
@@ -190,6 +198,7 @@ pub fn App.save(edit self, date: time.Date, store: fn(Change) -> Text fails io.E
     reason: @reason,
     date,
     before: @bench.before,
+    recommendation: @recommendation_for(after.replay.settings),
     after,
   }
 

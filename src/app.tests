@@ -3,7 +3,7 @@ import ./replay { Replay }
 import ./samples { date_of, milk_bench }
 import ./totals { Totals }
 
-type Step = change(Edit) | search | raise_goal | use_level | start_saving | close
+type Step = change(Edit) | search | inquire | raise_goal | use_level | accept | start_saving | close
 
 // Returns the change that's handed over.
 fn saved(edit state: App) -> Change? {
@@ -24,6 +24,8 @@ test "whatever came before, a saved change has the results of the form's setting
     match step {
       :change(change) => state.apply(change)
       :search => state.start_search()
+      :inquire => state.start_inquiry()
+      :accept => state.accept_recommendation()
       :raise_goal => state.change_goal(1)
       :use_level => state.use_found_level()
       :start_saving => state.start_saving()
@@ -37,6 +39,10 @@ test "whatever came before, a saved change has the results of the form's setting
   expect proposal.after.totals == Totals(Replay(fresh.product.shelf(), settings, fresh.past))
   expect proposal.before.totals == fresh.before.totals
   expect not state.has_unsaved_change()
+  if proposal.recommendation is some(advised) {
+    expect advised.before.totals == proposal.before.totals
+    expect advised.after.totals == proposal.after.totals
+  }
 }
 
 test "a level that was found for other settings isn't used" {
@@ -45,4 +51,43 @@ test "a level that was found for other settings isn't used" {
   state.apply(:increase)
   state.use_found_level()
   expect state.bench.form.reorder_level == 5
+}
+
+fn accept_advice(edit state: App) {
+  state.start_inquiry()
+  state.accept_recommendation()
+}
+
+test "a change to any of the five settings drops the recommendation, until it's undone" {
+  var state = App(milk_bench())
+  accept_advice(edit state)
+  moves = each(0..5)
+  for _ in 0..moves { state.apply(:next_field) }
+
+  // Monday is switched off and on again, which leaves the days in another order.
+  (change, undo) = if moves < 4 { (Edit.increase, Edit.decrease) } else { (:digit(1), :digit(1)) }
+  state.apply(change)
+  expect saved(edit state)?.recommendation is none
+  state.apply(undo)
+  expect saved(edit state)?.recommendation is not none
+}
+
+test "only the last recommendation that was accepted counts" {
+  var state = App(milk_bench())
+  accept_advice(edit state)
+  first = copy state.bench.form
+  state.change_goal(-45)
+  accept_advice(edit state)
+  expect saved(edit state)?.recommendation?.question.goal == 50
+
+  state.apply(:set_pair(first.reorder_level, first.target_stock))
+  expect saved(edit state)?.recommendation is none
+}
+
+test "a pair that was recommended for other settings isn't used" {
+  var state = App(milk_bench())
+  state.start_inquiry()
+  state.apply(:increase)
+  state.accept_recommendation()
+  expect state.bench.form.reorder_level == 5 and state.last_accepted is none
 }

@@ -2,10 +2,13 @@
 import printf
 import time
 import unicode
+import ./advice { Row, share_in }
 import ./comparison { Measure }
 import ./history { Day, days_compared }
 import ./ledger { Column, estimate_cell }
 import ./ordering { Settings, Weekday, weekday_of }
+import ./periods { period_days }
+import ./recommendation { Recommendation, Results }
 import ./replay { Replay, Shelf }
 import ./totals { Totals }
 import ./workbench { Outcome }
@@ -16,20 +19,30 @@ pub data Change {
   date: time.Date,
   before: Frozen<Outcome>,
   after: Frozen<Outcome>,
+  recommendation: Frozen<Recommendation>? = none,  // if the new settings came from one
 }
 
 pub fn Change.document(self) -> Text {
   (before, after) = (@before.replay, @after.replay)
-  [
+  var sections: List<Text> = [
     section("Proposed reorder settings for {@product_name}", @introduction()),
     section("Settings", settings_table(before.settings, after.settings)),
     section("Results of the replay", results_table(@before.totals, @after.totals)),
+  ]
+
+  if @recommendation is some(advised) {
+    sections.push(section("Recommendation", recommendation_note(advised)))
+  }
+
+  sections += [
     section("Stock balance", balance_table(@before.totals, @after.totals)),
     section("Demand", demand_note(before.entries.map(entry => entry.day))),
     section("How each day is replayed", method_note(before.shelf)),
     section("Day by day, old settings", ledger_table(before)),
     section("Day by day, new settings", ledger_table(after)),
-  ].join("\n")
+  ]
+
+  sections.join("\n")
 }
 
 fn section(title: Str, body: Str) -> Text {
@@ -92,6 +105,37 @@ fn results_table(before: Totals, after: Totals) -> Text {
 fn unknown_days_warning(days: Size) -> Text {
   if days == 0 { return "" }
   "\nDemand is unknown on {days.with_noun("day", "days")} (~?), so more sales may have been missed."
+}
+
+fn recommendation_note(advised: Recommendation) -> Text {
+  var rows: List<List<Text>> = [["", "Old", "Recommended"]]
+  for row in Row.all {
+    rows.push([row.title, row.figure(advised.before), row.figure(advised.after)])
+  }
+
+  """
+    Goal: serve at least {advised.question.goal}% of demand in every period
+    {advice.limit_line(advised.question.limit)}
+    {advice.pair_line(advised)}
+    {advice.verdict(advised)}
+
+    {aligned(rows)}
+    {advice.trial_note(advised)}
+
+    Demand served in each period. Periods are {period_days} days, counted back from the last
+    day, and any days left over join the first.
+    {periods_table(advised.before, advised.after)}
+    """
+}
+
+fn periods_table(before: Results, after: Results) -> Text {
+  var rows: List<List<Text>> = [["", "Old", "New"]]
+  for i, period in before.periods {
+    dates = "{period.first} to {period.last}"
+    rows.push([dates, share_in(period, before), share_in(after.periods[i], after)])
+  }
+
+  aligned(rows)
 }
 
 fn balance_table(before: Totals, after: Totals) -> Text {

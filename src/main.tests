@@ -139,8 +139,8 @@ fn on_files(product: Str, sales: Str, keys: Str, scene: fn(HostProcess)) {
   })
 }
 
-fn saved_yogurt() -> Text? {
-  read_file("changes/{time.date(Clock.now())}-greek-yogurt-500-g-1.txt")
+fn saved_yogurt(number: Int = 1) -> Text? {
+  read_file("changes/{time.date(Clock.now())}-greek-yogurt-500-g-{number}.txt")
 }
 
 test "a new number starts after reading the days" with scenarios {
@@ -258,6 +258,38 @@ test "Enter puts the pair in the form" with scenarios {
   })
 }
 
+// Returns the recommendation in a saved change, with one space between words.
+fn saved_recommendation(document: Text?) -> Text? {
+  whole = document else panic("the change was saved")
+  rest = try whole.cut_text("\nRecommendation\n--------------\n").1
+  rest.cut_text("\nStock balance\n").0.words().list().join(" ")
+}
+
+fn yogurt_section() -> Text {
+  "Goal: serve at least 95% {yogurt_advice()}"
+    + " Demand served in each period. Periods are 28 days, counted back from the last day,"
+    + " and any days left over join the first. Old New"
+    + " 2026-09-07 to 2026-10-04 ~84.6% ~100.0% 2026-10-05 to 2026-11-01 ~73.3% ~95.2%"
+    + " 2026-11-02 to 2026-11-29 ~89.3% ~100.0% 2026-11-30 to 2026-12-27 ~93.6% ~96.8%"
+}
+
+test "a saved change has the recommendation that was accepted, and each period" with scenarios {
+  on_sample("r\rs\r", _ => {
+    expect saved_recommendation(saved_yogurt()) == yogurt_section()
+  })
+}
+
+test "the section goes with an edit, and comes back as it was accepted" with scenarios {
+  on_sample("r\r50s\r49r{right}{escape}s\r", _ => {
+    expect saved_recommendation(saved_yogurt(1)) is none
+    expect saved_recommendation(saved_yogurt(2)) == yogurt_section()
+  })
+}
+
+test "a pair that's only seen and then typed gets no section" with scenarios {
+  on_sample("r{escape}49{down}61s\r", _ => { expect saved_recommendation(saved_yogurt()) is none })
+}
+
 test "the arrows change the goal, which r shares with f" with scenarios {
   on_sample("r{right.repeat(5)}", process => {
     shown = recommendation(process)
@@ -320,6 +352,12 @@ test "a shop that was never empty gets advice with no marks" with scenarios {
     expect shown.contains("◂ 90% ▸") and shown.contains("level 0 and target 9 {meets}")
     expect shown.contains(results("100.0% 100.0% 0 11.3 0 44", "90.2% 90.0% 43 1.1 0 43"))
     expect shown.contains("chose level 0 and target 5. In that period it served 50.0%")
+
+    press(process, "\rs\r", "Saved for review")
+    section = saved_recommendation(read_file("changes/{time.date(Clock.now())}-tea-1.txt")) else ""
+    expect section.ends_with(
+      "2026-01-05 to 2026-02-05 100.0% 90.6% 2026-02-06 to 2026-03-05 100.0% 90.0%"
+    )
   })
 }
 

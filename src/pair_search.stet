@@ -19,9 +19,12 @@ pub data Question {
   limit: Number,  // the highest target to try
 }
 
+pub fn Question.settings_with(self, pair: Pair) -> Settings {
+  Settings { ..@settings, reorder_level: pair.level, target_stock: pair.target }
+}
+
 pub fn Question.replay_with(self, pair: Pair) -> Replay {
-  settings = Settings { ..@settings, reorder_level: pair.level, target_stock: pair.target }
-  Replay(@shelf, settings, @past)
+  Replay(@shelf, @settings_with(pair), @past)
 }
 
 // The lower score is the better, and an earlier field outweighs all the later ones.

@@ -1,4 +1,5 @@
 // Recommends a level and a target, and tries the same rules on days that they haven't seen.
+import ./ordering { Settings }
 import ./pair_search { Pair, PairSearch, Question }
 import ./periods { Period, period_days, periods_of }
 import ./replay { Replay }
@@ -73,6 +74,9 @@ pub fn Recommendation.new(inquiry: Inquiry, before: Replay) -> Recommendation {
     }),
   }
 }
+
+// All five settings that accepting it leaves in the form.
+pub fn Recommendation.settings(self) -> Settings { @question.settings_with(@pair) }
 
 pub fn Recommendation.meets_goal(self) -> Bool {
   @after.periods.all(period => period.meets(@question.goal))
