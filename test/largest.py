@@ -27,7 +27,8 @@ with open("rice.csv", "w") as sales:
 with Program("rice.json", "rice.csv", "--out", "review") as program:
     program.press("", "days replayed")
     program.press("f", "of 1000000000 levels")
-    program.press(f"\x1b{MOST}v", "Day by day")
+    program.press("\x1br", "of 500000000500000000 pairs")
+    program.press(f"\r\x1b{MOST}v", "Day by day")
     program.press("s\r", "Saved for review")
     program.quit("q")
 
