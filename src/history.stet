@@ -68,6 +68,8 @@ pub fn History.add(edit self, date: Date, sold: Number, was_empty: Bool) {
 pub fn History.first_days(self, count: Size) -> History {
   require count <= @days.size
 
+  claim result.days == @days[..count]
+
   days = @days[..count]
   History { days, stocked_days: days.filter(day => not day.was_empty()) }
 }
