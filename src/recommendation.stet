@@ -1,4 +1,5 @@
 // Recommends a level and a target, and tries the same rules on days that they haven't seen.
+import ./history
 import ./ordering { Settings }
 import ./pair_search { Pair, PairSearch, Question }
 import ./periods { Period, period_days, periods_of }
@@ -10,20 +11,37 @@ pub const trial_days = 2 * period_days
 
 // The two searches behind a recommendation. The trial's is never given the last period.
 pub type Inquiry { pub readonly choice: PairSearch, pub readonly trial: PairSearch? }
+  claim identical(@trial?.question, trial_question(@choice.question))
+
+// The same question, of the history without its last period.
+fn trial_question(question: Question) -> Question? {
+  spec known = question.past.days
+  claim (result is none) == (known.size < 56)
+  claim if result is some(earlier) {
+    earlier.past.days == known[..known.size - 28]
+      and identical(Question { ..earlier, past: question.past }, question)
+  }
+
+  days = question.past.days.size
+  if days < trial_days { return none }
+  Question { ..question, past: Frozen.of(question.past.first_days(days - period_days)) }
+}
 
 pub fn Inquiry.new(question: Question) -> Inquiry {
-  days = question.past.days.size
-  choice = PairSearch(question)
-  if days < trial_days { return Inquiry { choice, trial: none } }
+  claim identical(result.choice.question, question)
 
-  earlier = Frozen.of(question.past.first_days(days - period_days))
-  Inquiry { choice, trial: PairSearch(Question { ..question, past: earlier }) }
+  Inquiry {
+    choice: PairSearch(question),
+    trial: trial_question(question).map(earlier => PairSearch(earlier)),
+  }
 }
 
 pub fn Inquiry.is_done(self) -> Bool { @choice.is_done() and (@trial?.is_done() else true) }
 
 // Each search replays about this many days. The trial's history is shorter, so it's never behind.
 pub fn Inquiry.advance(edit self, days: Size) {
+  claim identical(@choice.question, old @choice.question)
+
   @choice.advance(days)
   if edit @trial is some(trial) { trial.advance(days) }
 }
@@ -35,7 +53,15 @@ pub type Results {
   pub readonly orders: Size,
 }
 
+pub spec fn Results.are_of(self, run: Replay) -> Bool {
+  @totals == Totals(run)
+    and @periods == periods_of(run.entries)
+    and @orders == run.entries.count(entry => entry.ordered > 0)
+}
+
 fn Results.new(run: Replay) -> Results {
+  claim result.are_of(run)
+
   Results {
     totals: Totals(run),
     periods: periods_of(run.entries),
@@ -44,6 +70,9 @@ fn Results.new(run: Replay) -> Results {
 }
 
 pub fn Results.worst_period(self) -> Period {
+  claim @periods.has(result)
+  claim every period in @periods { result.served_tenths() <= period.served_tenths() }
+
   @periods.min_by(period => period.served_tenths()) else panic("a history has a period")
 }
 
@@ -58,10 +87,21 @@ pub type Recommendation {
   pub readonly after: Results,
   pub readonly trial: Trial?,
 }
+  claim @question.is_best(@pair) and @after.are_of(@question.replay_with(@pair))
+
+  // The trial's pair is chosen without the last period, and then replayed on the whole history.
+  claim (@trial is none) == (@question.past.days.size < 56)
+  claim if @trial is some(trial) {
+    trial_question(@question) is some(earlier)
+      and earlier.is_best(trial.pair)
+      and trial.results.are_of(@question.replay_with(trial.pair))
+  }
 
 // `before` is the replay of the old settings.
 pub fn Recommendation.new(inquiry: Inquiry, before: Replay) -> Recommendation {
   require inquiry.is_done()
+
+  claim identical(result.question, inquiry.choice.question) and result.before.are_of(before)
 
   question = inquiry.choice.question
   Recommendation {
@@ -79,5 +119,42 @@ pub fn Recommendation.new(inquiry: Inquiry, before: Replay) -> Recommendation {
 pub fn Recommendation.settings(self) -> Settings { @question.settings_with(@pair) }
 
 pub fn Recommendation.meets_goal(self) -> Bool {
+  claim result == @question.is_met_by(@pair)
+
+  // It only settles for the closest when no pair at all meets the goal.
+  claim result or every other: Pair {
+    if other.target <= @question.limit { not @question.is_met_by(other) }
+  } by {
+    prove every other: Pair {
+      if other.target <= @question.limit and @question.is_met_by(other) {
+        @question.is_met_by(@pair)
+      }
+    } by {
+      if other.target <= @question.limit and @question.is_met_by(other) {
+        pair_search.best_meets_goal_if_any_does(@question, @pair, other)
+      }
+    }
+  }
+
   @after.periods.all(period => period.meets(@question.goal))
+}
+
+// If two histories have the same records before their last period, then the trial chooses the same
+// pair for both, whatever was sold in that period and whenever its shelf was empty.
+pub proof fn trial_ignores_the_last_period(a: Recommendation, b: Recommendation) {
+  require identical(Question { ..a.question, past: b.question.past }, b.question)
+  require a.question.past.days.size == b.question.past.days.size
+  require every i in 0..a.question.past.days.size - 28 {
+    a.question.past.days[i].has_same_record(b.question.past.days[i])
+  }
+
+  claim a.trial?.pair == b.trial?.pair
+
+  if a.trial is some(a_trial)
+      and b.trial is some(b_trial)
+      and trial_question(a.question) is some(earlier) {
+    history.estimates_ignore_the_future(a.question.past, b.question.past, earlier.past.days.size)
+    prove identical(trial_question(a.question), trial_question(b.question))
+    pair_search.only_one_is_best(earlier, a_trial.pair, b_trial.pair)
+  }
 }
