@@ -2,7 +2,7 @@
 import io
 import time
 import ./change { Change }
-import ./form { Edit }
+import ./form { Edit, Form }
 import ./ordering { Settings }
 import ./pair_search
 import ./recommendation { Inquiry, Recommendation }
@@ -44,6 +44,16 @@ pub type App {
       and running.question.goal == @goal
   }
 
+  // So is a recommendation, and the one that was accepted is at least about this product.
+  claim if @dialog is :inquiry(running) { is_asked_of(running.choice.question, @bench, @goal) }
+  claim if @dialog is :recommendation(advised) {
+    is_asked_of(advised.question, @bench, @goal) and is_about_product(advised, @bench)
+  }
+  claim if @last_accepted is some(advised) { is_about_product(advised, @bench) }
+  claim every method except [accept_recommendation] {
+    identical(@last_accepted, old @last_accepted)
+  }
+
   // The old settings and the history stay as they were read, and only a save counts as one.
   claim every method {
     identical(@bench.product, old @bench.product) and identical(@bench.past, old @bench.past)
@@ -55,9 +65,23 @@ pub type App {
     @bench.form.settings() is some(settings) and settings != @bench.product.settings
   }
 
+spec fn is_asked_of(question: pair_search.Question, bench: Workbench, goal: Goal) -> Bool {
+  question.shelf == bench.product.shelf()
+    and identical(question.past, bench.past)
+    and bench.form.holds_all_but_pair(question.settings)
+    and question.goal == goal
+    and question.limit == max(bench.product.settings.target_stock, bench.form.target_stock)
+}
+
+spec fn is_about_product(advised: Recommendation, bench: Workbench) -> Bool {
+  advised.question.shelf == bench.product.shelf()
+    and identical(advised.question.past, bench.past)
+    and advised.before.are_of(bench.before.replay)
+}
+
 pub fn App.new(take bench: Workbench) -> App {
   claim identical(result.bench, bench)
-  claim result.last_saved is none
+  claim result.last_saved is none and result.last_accepted is none
 
   App { bench }
 }
@@ -123,6 +147,9 @@ pub fn App.use_found_level(edit self) {
 }
 
 pub fn App.start_inquiry(edit self) {
+  claim identical(@bench, old @bench)
+  claim @bench.form.case_size == 0 or @dialog is :inquiry(_) | :recommendation(_)
+
   settings = @settings_to_search() else return
   @dialog = :inquiry(Inquiry(pair_search.Question {
     shelf: @bench.product.shelf(),
@@ -142,7 +169,20 @@ pub fn App.continue_inquiry(edit self) {
   }
 }
 
+spec fn is_in_form(advised: Recommendation, current: Form) -> Bool {
+  current.reorder_level == advised.pair.level
+    and current.target_stock == advised.pair.target
+    and current.holds_all_but_pair(advised.question.settings)
+}
+
 pub fn App.accept_recommendation(edit self) {
+  // The form then has the very settings whose results were shown.
+  claim if old @dialog is :recommendation(shown) {
+    @last_accepted is some(kept) and identical(kept, shown) and is_in_form(shown, @bench.form)
+  } else {
+    identical(self, old self)
+  }
+
   :recommendation(advised) = @dialog else return
   @last_accepted = advised
   @apply(:set_pair(advised.pair.level, advised.pair.target))
@@ -181,6 +221,15 @@ fn hand_over(proposal: Change, store: fn(Change) -> Text fails io.Error) -> Text
 pub fn App.save(edit self, date: time.Date, store: fn(Change) -> Text fails io.Error) {
   claim before hand_over(given, _) {
     is_change_on(given, old @bench) and given.reason == old @reason and given.date == date
+  }
+
+  // It has the last recommendation that was accepted just when the form is as that left it.
+  claim before hand_over(given, _) {
+    if old @last_accepted is some(advised) and is_in_form(advised, (old @bench).form) {
+      given.recommendation is some(evidence) and identical(evidence, advised)
+    } else {
+      given.recommendation is none
+    }
   }
 
   claim hand_over.calls.size == 1

@@ -25,12 +25,15 @@ pub type Form {
   pub readonly is_typing: Bool = false,
 }
 
-// Whether these are the settings in the form, leaving aside the reorder level.
-pub spec fn Form.holds_all_but_level(self, settings: Settings) -> Bool {
-  settings.target_stock == @target_stock
-    and settings.case_size == @case_size
+// Whether these are the settings in the form, leaving aside the reorder level and the target.
+pub spec fn Form.holds_all_but_pair(self, settings: Settings) -> Bool {
+  settings.case_size == @case_size
     and settings.delivery_delay == @delivery_delay
     and settings.ordering_days == @ordering_days
+}
+
+pub spec fn Form.holds_all_but_level(self, settings: Settings) -> Bool {
+  settings.target_stock == @target_stock and @holds_all_but_pair(settings)
 }
 
 pub spec fn Form.holds(self, settings: Settings) -> Bool {

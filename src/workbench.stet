@@ -54,9 +54,16 @@ pub fn Workbench.new(product: Product, take past: History) -> Workbench {
 
 pub fn Workbench.apply(edit self, change: Edit) {
   claim identical(@product, old @product) and identical(@past, old @past)
+  claim identical(@before, old @before)
   claim if change is :set_level(level) {
     @form.reorder_level == level and every settings: Settings {
       @form.holds_all_but_level(settings) == (old @form).holds_all_but_level(settings)
+    }
+  }
+
+  claim if change is :set_pair(level, target) {
+    @form.reorder_level == level and @form.target_stock == target and every settings: Settings {
+      @form.holds_all_but_pair(settings) == (old @form).holds_all_but_pair(settings)
     }
   }
 
