@@ -122,18 +122,10 @@ pub fn Recommendation.meets_goal(self) -> Bool {
   claim result == @question.is_met_by(@pair)
 
   // It only settles for the closest when no pair at all meets the goal.
-  claim result or every other: Pair {
-    if other.target <= @question.limit { not @question.is_met_by(other) }
+  claim every other: Pair {
+    if other.target <= @question.limit and @question.is_met_by(other) { result }
   } by {
-    prove every other: Pair {
-      if other.target <= @question.limit and @question.is_met_by(other) {
-        @question.is_met_by(@pair)
-      }
-    } by {
-      if other.target <= @question.limit and @question.is_met_by(other) {
-        pair_search.best_meets_goal_if_any_does(@question, @pair, other)
-      }
-    }
+    pair_search.best_meets_goal_if_any_does(@question, @pair, other)
   }
 
   @after.periods.all(period => period.meets(@question.goal))
@@ -154,7 +146,6 @@ pub proof fn trial_ignores_the_last_period(a: Recommendation, b: Recommendation)
       and b.trial is some(b_trial)
       and trial_question(a.question) is some(earlier) {
     history.estimates_ignore_the_future(a.question.past, b.question.past, earlier.past.days.size)
-    prove identical(trial_question(a.question), trial_question(b.question))
     pair_search.only_one_is_best(earlier, a_trial.pair, b_trial.pair)
   }
 }
