@@ -1,6 +1,6 @@
 # Reorder Settings Workbench
 
-A terminal form for a product's replenishment settings. At each key it replays the product's sales history under the old and the new settings, and shows the empty shelves, stock and spoilage that each would have caused. It can search for a reorder level, and saves the change with its evidence for a manager.
+A terminal form for a product's replenishment settings. At each key it replays the product's sales history under the old and the new settings, and shows the empty shelves, stock and spoilage that each would have caused. It can search for a reorder level, or recommend a level and a target together, and saves the change with its evidence for a manager.
 
 ```
 ╭ Greek yogurt 500 g ───────────────╮╭ 112 days replayed, 20 estimated (~) ────╮
@@ -26,7 +26,7 @@ A terminal form for a product's replenishment settings. At each key it replays t
 │ Estimated        ~~~        ~        ~      ~       ~~~        ~~~        ~~ │
 │            ╵2026-09-07   ╵2026-09-21   ╵2026-10-05   ╵2026-10-19             │
 ╰──────────────────────────────────────────────────────────────────────────────╯
- ↑↓ field  0-9 ←→ change  [ ] scroll  v view  f find level  s save  q quit
+ ↑↓ field  0-9 ←→ edit  [ ] scroll  v view  f find  r recommend  s save  q quit
 ```
 
 ## Running it
@@ -44,12 +44,24 @@ The sample is a made-up shop. Use a terminal of at least 80 by 24. Press `f` and
 | v | Switch between the chart and the day-by-day figures |
 | [ ], Page Up, Page Down, Home, End | Scroll through the days |
 | f | Find the lowest reorder level that serves a chosen share of demand |
+| r | Recommend a level and a target that serve that share in every period |
 | s | Save the change, with a reason |
 | q | Quit |
 
 A digit starts a new number, unless the key just before it was a digit or Backspace in the same field.
 
 A saved change is a text file in `changes/`, or in the folder after `--out`. It has both sets of settings, their results, their stock balances, the method and both day-by-day ledgers. The product's file is never changed.
+
+## Recommending a level and a target
+`r` opens a recommendation. ← and → change its goal, Enter puts the pair in the form once the search is done, and Escape leaves the form alone. On the sample it recommends level 49 and target 61, which serve 95% in each of four periods and spoil ~8, where `f`'s answer spoils ~33.
+
+- **Periods** are 28 days, counted back from the last day. Days left over at the start join the first, so a history under 56 days is one period. Each replay runs unbroken through them all. A period meets the goal if it serves at least that share of its demand, estimates included, and one with no demand serves 100%. Its shortfall is the fewest further units that it had to sell to meet the goal.
+- **The choice** is among every target from 0 up to the limit, with every level up to that target. The limit is the larger of the old target and the form's, so raise the form's to look further. The other settings are the form's. It takes the least total shortfall, then the least spoilage, the least average stock before rounding, the lower target and the lower level. If no pair meets the goal in every period, it says so, and offers the closest.
+- **The trial** is the pair that the same rules choose for the history without its last period, and the share that this pair serves in that period when the whole history is replayed. It needs 56 days. **The trial is one period's evidence, and no forecast.** On the sample, its pair serves only ~75.8% there.
+
+A year of sales with a limit of 500 takes about three seconds, and twice the limit takes four times as long.
+
+If the five new settings are exactly those that the last recommendation you accepted left in the form, the saved change has a section with all that the dialog showed then, and each period's dates and share served under the old and the new settings.
 
 ## Its files
 - **The product** is JSON, like [sample/yogurt.json](sample/yogurt.json): a name, the stock on the first morning, the shelf life and the current settings. Leave out `shelf_life_days` if it doesn't spoil.
@@ -72,12 +84,14 @@ These hold whenever the code returns. Each says where its proof stops.
 - **The stock balances.** Opening stock plus deliveries equals sales plus spoilage plus closing stock, on each day and in the totals. No sale is missed while there's stock.
 - **Shelf life.** With the oldest sold first, no unit is sold before it arrives or after its last day. What's left of a delivery is thrown out on that day, and nothing is thrown out on any other, or if there's no shelf life.
 - **The figures.** The text of each figure and change in the comparison, and of each cell in a ledger, is what the replay gives, with a `~` just where NOTES.md says. The totals never mix estimated demand into recorded sales. An Old or New result with no `~` is what the recorded sales alone would give, except for the recorded part of the missed sales. Where that text goes on the screen and in the document is only tested.
-- **The evidence is for the form's settings.** Both replays use the same history, and the new one is of the settings in the form. So is the change that's handed over to be saved, and it only counts as saved if that succeeds. An open search is of the form's other settings and the chosen goal, and using its answer changes only the reorder level. Which keys do these things, and the line of main that passes the change on to be saved, are only tested.
-- **A finished search** has the lowest level that meets the goal, or else no level up to the target meets it, and it has one that misses the least.
+- **The evidence is for the form's settings.** Both replays use the same history, and the new one is of the settings in the form. So is the change that's handed over to be saved, and it only counts as saved if that succeeds. An open search or recommendation is of the form's other settings and the chosen goal. Using `f`'s answer changes only the reorder level, and accepting a recommendation leaves its five settings in the form. The change that's handed over has the last recommendation that was accepted just when the form holds those five. Which keys do these things, and the line of main that passes the change on to be saved, are only tested.
+- **A finished search** by `f` has the lowest level that meets the goal, or else no level up to the target meets it, and it has one that misses the least.
+- **A recommendation** is within the limit, and no pair up to the limit is better by the order above. It counts as meeting the goal just when it does in every period, and if it doesn't, no pair up to the limit does. Its periods and shortfalls are as described, and its results are from replays of the old and the recommended settings. How the verdict, the figures and the trial are worded in the dialog and the document, including the `~` of a period's share and of the orders, is only tested.
+- **The trial** has the best pair for the history without its last period, and there's one just when there are 56 days or more. If two histories differ only in what was sold, or when the shelf was empty, in their last period, it chooses the same pair for both. Picking out the last period's share to show is only tested.
 - **Saving can't replace a change.** Apart from reading, all that the program does to files is make folders and new files. A save makes at most one, and gives it that change's document.
 
 ## What's checked at run time
 Arithmetic overflow, indexes, the range of each number that's read or typed, and that the workbench has at least one day to replay.
 
 ## What's only tested
-Besides the jobs named above: reading the product, typing in the form, including when a new number starts, how the settings are written on the screen and in the document, the chart and its marks, the colors for better and worse, the title's counts of days, the document's stock balance and notes, and the question before quitting. Estimates, replays and typing are compared with plain models. Saving is tested under crashes and disk faults, and with several planners at once.
+Besides the jobs named above: reading the product, typing in the form, including when a new number starts, how the settings are written on the screen and in the document, the chart and its marks, the colors for better and worse, the title's counts of days, the document's stock balance and notes, and the question before quitting. Estimates, replays, the choice of a pair and typing are compared with plain models. A script times a year's recommendation. Saving is tested under crashes and disk faults, and with several planners at once.
