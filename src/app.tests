@@ -20,7 +20,13 @@ test "whatever came before, a saved change has the results of the form's setting
   steps: List<Step>,
 ) {
   var state = App(milk_bench())
-  for step in steps + [:change(:set_level(Number(3))), :start_saving] {
+  ending: List<Step> = if each(true, false) {
+    [:change(:set_level(Number(3)))]
+  } else {
+    [:inquire, :accept]
+  }
+
+  for step in steps + ending + [:start_saving] {
     match step {
       :change(change) => state.apply(change)
       :search => state.start_search()
