@@ -1,7 +1,7 @@
 # Notes
 
 ## Open questions about the spec
-None.
+- What's ordered when the minimum isn't a whole number of cases? The ticket says to order the minimum, but that would break rule 3. So a smaller order is raised to the fewest whole cases that reach it: a minimum of 50, in cases of 12, orders 60. Would the supplier split a case instead?
 
 ## Rules that must always hold
 1. A replayed order uses only what was known that day.
@@ -15,10 +15,13 @@ None.
 9. A number that I type is never joined to one that I typed before I pressed some other key.
 10. A recommendation is said to meet the goal just when it does in every period, and no pair up to the limit is better by the order in README.md.
 11. What was sold in the last period never affects which pair the trial chooses.
+12. No replayed order is smaller than the product's minimum.
+13. With no minimum, nothing on a screen or in a saved change mentions one or is changed by one.
 
 ## Other rules
 - A sale that's missed is lost, and isn't made up on a later day.
 - A replay starts with fresh stock and nothing on order. Orders that are still on their way at the end aren't deliveries.
+- The form shows a minimum order under both Old and New, in the line that's otherwise blank. The saved change states it with the method. Both give the product's own number, before it's rounded up to cases.
 - The delay is in calendar days, and 0 means the same morning. A shelf life includes the day of arrival.
 - On an empty day, recorded sales are served before estimated demand.
 - An empty day with no stocked day before it gets no estimate, and is marked `?`. It's replayed on its recorded sales, the title counts it as unknown, and the saved change warns that more may have been missed. One that outsold every comparable day is marked `~0`.
