@@ -37,22 +37,32 @@ pub data Settings {
 pub Settings is Json
 
 // Returns the units to order. It's given no sales, so it can't act on any that are still to come.
-pub fn Settings.order_size(self, weekday: Weekday, on_shelf: Size, on_order: Size) -> Size {
+pub fn Settings.order_size(
+  self,
+  weekday: Weekday,
+  on_shelf: Size,
+  on_order: Size,
+  minimum: Number,
+) -> Size {
   spec expected = on_shelf + on_order
 
   // An order is placed just when it's an ordering day, and the stock on the shelf and on order is
-  // down to the reorder level and short of the target.
+  // down to the reorder level and short of the target. The minimum has no say in that.
   claim (result > 0)
     == (@ordering_days.has(weekday) and expected <= @reorder_level and expected < @target_stock)
 
   claim result % @case_size == 0
 
-  // It reaches the target, and no case in it could be left out.
+  // It reaches both the target and the minimum, and with a case less it would miss one of them.
+  claim if result > 0 { expected + result >= @target_stock and result >= minimum }
   claim if result > 0 {
-    @target_stock <= expected + result < @target_stock + @case_size
+    expected + result < @target_stock + @case_size or result < minimum + @case_size
   }
 
   position = on_shelf + on_order
   if not @ordering_days.has(weekday) or position > @reorder_level { return 0 }
-  (@target_stock - position).ceil_div(@case_size) * @case_size
+
+  needed = @target_stock - position
+  if needed == 0 { return 0 }
+  max(needed, minimum).ceil_div(@case_size) * @case_size
 }

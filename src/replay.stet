@@ -10,8 +10,9 @@ import ./ordering { Number, Positive, Settings, weekday_of }
 
 // The facts about a product that no setting changes.
 pub data Shelf {
-  opening_stock: Number,  // It counts as delivered on the first day.
-  life: Positive?,        // The days on which a unit can be sold, including the day it arrives.
+  opening_stock: Number,      // It counts as delivered on the first day.
+  life: Positive?,            // The days on which a unit can be sold, including the day it arrives.
+  minimum_order: Number = 0,  // The supplier sends no fewer units than this.
 }
 
 // One day of the ledger.
@@ -61,7 +62,12 @@ pub type Replay {
 
   // Each order follows from that morning's stock, and arrives whole after the delay.
   claim every entry in @entries {
-    entry.ordered == @settings.order_size(weekday_of(entry.day.date), entry.opening, entry.on_order)
+    entry.ordered == @settings.order_size(
+      weekday_of(entry.day.date),
+      entry.opening,
+      entry.on_order,
+      @shelf.minimum_order,
+    )
   }
   claim every i, entry in @entries {
     entry.delivered
@@ -95,12 +101,21 @@ pub type Replay {
     }
   }
 
-  // The supplier never has to split a case, and orders never pile up a case beyond the target.
+  // The supplier never has to split a case, or to turn down an order that's too small.
   claim every entry in @entries { entry.ordered % @settings.case_size == 0 }
+  claim every entry in @entries { entry.ordered == 0 or entry.ordered >= @shelf.minimum_order }
+
+  // Orders never pile up a case beyond the target, unless the supplier would send no less.
   claim every entry in @entries {
     entry.ordered == 0
       or entry.opening + entry.on_order + entry.ordered
         < @settings.target_stock + @settings.case_size
+      or entry.ordered < @shelf.minimum_order + @settings.case_size
+  }
+
+  // Even then, nothing more is ordered until the stock is back below the target.
+  claim every entry in @entries {
+    entry.ordered == 0 or entry.opening + entry.on_order < @settings.target_stock
   }
 
 pub spec fn Replay.is_of(self, past: History) -> Bool {
@@ -130,7 +145,7 @@ fn next_entry(shelf: Shelf, settings: Settings, earlier: [Entry], day: Day) -> E
   yesterday = earlier.last()
   opening = yesterday?.closing else shelf.opening_stock
   on_order = if yesterday is some(last) { last.on_order + last.ordered - last.delivered } else { 0 }
-  ordered = settings.order_size(weekday_of(day.date), opening, on_order)
+  ordered = settings.order_size(weekday_of(day.date), opening, on_order, shelf.minimum_order)
 
   delay = settings.delivery_delay
   delivered = if delay == 0 { ordered } else { earlier.get(earlier.size - delay)?.ordered else 0 }

@@ -29,6 +29,17 @@ test "estimated demand draws on the stock too" {
   expect days[1].sold == 8 and days[1].closing == 34
 }
 
+test "a raised order counts in full while it's on its way, and a larger one isn't raised" {
+  shelf = Shelf { opening_stock: 10, life: none, minimum_order: 20 }
+  top_up = Settings { ..daily_settings(), target_stock: 10, case_size: 5 }
+  days = ledger(shelf, top_up, steady(8, 4))
+  expect days.map(entry => entry.ordered) == [0, 20, 0, 0, 0, 0, 20, 0]
+  expect days.map(entry => entry.closing) == [6, 2, 0, 16, 12, 8, 4, 0]
+
+  roomy = ledger(shelf, Settings { ..top_up, target_stock: 40 }, steady(8, 4))
+  expect roomy.map(entry => entry.ordered) == [30, 0, 0, 0, 0, 0, 0, 0]
+}
+
 test "matches a model that follows each unit and each order" (shop: Shop) {
   (shelf, settings) = (shop.shelf(), shop.settings())
   var arrivals = List.filled(shelf.opening_stock, 0)  // the day that each unit on the shelf came
@@ -41,6 +52,11 @@ test "matches a model that follows each unit and each order" (shop: Shop) {
         due.grow_by(settings.case_size, today + settings.delivery_delay)
         ordered += settings.case_size
       }
+    }
+
+    while 0 < ordered < shelf.minimum_order {
+      due.grow_by(settings.case_size, today + settings.delivery_delay)
+      ordered += settings.case_size
     }
 
     delivery = due.filter(day => day == today)

@@ -49,6 +49,7 @@ pub type Few = Int where 0 <= it <= 12
 pub data Shop {
   opening_stock: Few,
   spare_life: Few?,
+  minimum_order: Few?,
   reorder_level: Few,
   above_level: Few,
   spare_case_size: Few,
@@ -59,7 +60,11 @@ pub data Shop {
 }
 
 pub fn Shop.shelf(self) -> Shelf {
-  Shelf { opening_stock: @opening_stock, life: @spare_life.map(days => Positive(days + 1)) }
+  Shelf {
+    opening_stock: @opening_stock,
+    life: @spare_life.map(days => Positive(days + 1)),
+    minimum_order: (@minimum_order else 0) * 3,
+  }
 }
 
 pub fn Shop.settings(self) -> Settings {
