@@ -17,6 +17,7 @@ pub data Product {
   name: Name,
   opening_stock: Number,
   shelf_life_days: Positive?,
+  minimum_order: Number = 0,
   settings: Settings,
 }
 
@@ -24,8 +25,9 @@ Product is Json
 
 pub fn Product.shelf(self) -> Shelf {
   claim result.opening_stock == @opening_stock and result.life == @shelf_life_days
+  claim result.minimum_order == @minimum_order
 
-  Shelf { opening_stock: @opening_stock, life: @shelf_life_days }
+  Shelf { opening_stock: @opening_stock, life: @shelf_life_days, minimum_order: @minimum_order }
 }
 
 // An unknown field is refused, since a misspelled shelf life would hide all spoilage.

@@ -1,6 +1,6 @@
 import random
 import ./ordering { Weekday }
-import ./samples { Sales, Shop, history_of, milk_csv, milk_json }
+import ./samples { Sales, Shop, history_of, milk_csv, milk_json, with_minimum }
 
 fn sales_problem(rows: Str) -> Text {
   _ = read_sales("date,sold,shelf_empty\n{rows}") catch e { return "{e}" }
@@ -17,6 +17,12 @@ test "a product is read" {
   expect milk.name == "Milk 1 L" and milk.shelf() == Shelf { opening_stock: 12, life: 4 }
   expect milk.settings.ordering_days == Set.of([Weekday.mon, :wed, :fri])
   expect read_product(milk_json.replace(`"shelf_life_days": 4,`, "")).shelf().life is none
+}
+
+test "a minimum order is read, and is 0 if it's left out" {
+  minimum = each(0, 48, 999_999_999)
+  expect read_product(with_minimum(milk_json, "{minimum}")).shelf().minimum_order == minimum
+  expect read_product(milk_json).shelf().minimum_order == 0
 }
 
 test "a product that can't be replayed is refused" {

@@ -121,6 +121,11 @@ pub const milk_json =
     + `"reorder_level": 4, "target_stock": 20, "case_size": 6, "delivery_delay": 1, `
     + `"ordering_days": ["mon", "wed", "fri"]}}`
 
+// The same product's JSON, with this as its minimum order.
+pub fn with_minimum(product: Str, minimum: Str) -> Text {
+  product.replace(`"settings"`, `"minimum_order": ` + minimum + `, "settings"`)
+}
+
 pub const milk_csv = """
   date,sold,shelf_empty
   2026-01-05,5,no
