@@ -438,3 +438,13 @@ test "a bad minimum is refused by its name, before the screen opens" with scenar
       and ended.stderr.contains("minimum_order")
   })
 }
+
+test "the form shows the minimum, and the keys pass over it" with scenarios {
+  on_sample_with_minimum(48, "", process => {
+    expect screen(process).contains("│ Minimum order 48 48 ││")
+    expect old_figures(process) == "~86.0% ~160 31.1 91"
+    press(process, "{down.repeat(5)}30", "Reorder level 24 30 ")
+    press(process, "\x1b[A2", "Ordering days M·W·F·· MTW·F·· ")
+    expect screen(process).contains("│ Minimum order 48 48 ││")
+  })
+}

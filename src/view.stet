@@ -9,6 +9,7 @@ import ./comparison { Measure, Verdict }
 import ./day_table
 import ./dialogs
 import ./form { Digit, Field, Form }
+import ./ordering { Number }
 import ./styles
 import ./totals { Totals }
 import ./workbench { Workbench }
@@ -101,7 +102,7 @@ fn settings_panel(bench: Workbench) {
     })
 
     for field in Field.all { field_row(field, old_form.value(field), bench.form) }
-    ui.label("")
+    minimum_row(bench.product.minimum_order)
     if bench.form.problem() is some(problem) {
       ui.text(problem.message, style: styles.bad)
     } else {
@@ -120,6 +121,17 @@ fn field_row(field: Field, old_value: Str, current: Form) {
       value.pad_start(cell_width),
       if field == current.selected { styles.selected } else { style },
     )
+  })
+}
+
+// A problem takes the form's last two lines, so this has the one that's otherwise blank.
+fn minimum_row(minimum: Number) {
+  if minimum == 0 { return ui.label("") }
+
+  ui.row(() => {
+    ui.label("Minimum order", style: styles.muted, width: :fill)
+    ui.label("{minimum} ", style: styles.muted)
+    cell("{minimum}", styles.muted)
   })
 }
 

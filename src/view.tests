@@ -2,7 +2,7 @@
 import extra/tui
 import ./inputs { Product }
 import ./ledger
-import ./ordering { Number, Settings }
+import ./ordering { Settings }
 import ./replay
 import ./samples { milk_bench }
 
@@ -436,4 +436,28 @@ test "a digit adds to a number just when the key before it was typed in that num
     typist.redraw()
     if typist.session.has_quit() { return }
   }
+}
+
+fn lines_with_minimum(minimum_order: Number, keys: Str) -> List<Text> {
+  milk = milk_bench()
+  var state = App(Workbench(Product { ..milk.product, minimum_order }, milk.past))
+  var session = ui.Session.new((80, 24))
+  session.send_keys(keys)
+  render(edit session, edit state).lines().map(line => line.words().list().join(" "))
+}
+
+test "the minimum takes a blank line of the form, and nothing else moves" {
+  // A minimum of one case changes no order.
+  keys = each("", "21", "\t\t0", "v", "s", down.repeat(4))
+  var lines = lines_with_minimum(6, keys)
+  expect lines[7].starts_with("│ Minimum order 6 6 ││")
+  lines[7] = lines[7].replace("Minimum order 6 6 ", "")
+  expect lines == lines_with_minimum(0, keys)
+}
+
+test "the largest minimum is whole, even above a problem" {
+  lines = lines_with_minimum(999_999_999, "21")
+  expect lines[7].starts_with("│ Minimum order 999999999 999999999 ││")
+  expect lines[8].starts_with("│ The reorder level is above the ││")
+  expect lines[9].starts_with("│ target stock. ││")
 }
