@@ -6,7 +6,7 @@ import ./advice { Row, share_in }
 import ./comparison { Measure }
 import ./history { Day, days_compared }
 import ./ledger { Column, estimate_cell }
-import ./ordering { Settings, Weekday, weekday_of }
+import ./ordering { Number, Settings, Weekday, weekday_of }
 import ./periods { period_days }
 import ./recommendation { Recommendation, Results }
 import ./replay { Replay, Shelf }
@@ -189,6 +189,16 @@ fn method_note(shelf: Shelf) -> Text {
     on order (Due). Then the delivery arrives (In), the oldest stock is sold, and
     expired stock is thrown out. Nothing is on order at the start.
     {life}
+    {minimum_note(shelf.minimum_order)}
+    """
+}
+
+fn minimum_note(minimum: Number) -> Text {
+  if minimum == 0 { return "" }
+  """
+    Minimum order: {minimum.with_noun("unit", "units")}, under both the old and the new settings.
+    Smaller orders were raised to the fewest whole cases that reach it, even if
+    that took the stock past the target.
     """
 }
 

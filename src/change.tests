@@ -43,6 +43,7 @@ fn outcome_under(settings: Settings, shop: Shop) -> Frozen<Outcome> {
     name: "Tea",
     opening_stock: shop.opening_stock,
     shelf_life_days: shop.shelf().life,
+    minimum_order: shop.shelf().minimum_order,
     settings,
   }
 
@@ -102,6 +103,29 @@ test "no ordering days and no shelf life are spelled out" {
   never_orders = Settings { ..daily_settings(), ordering_days: Set() }
   expect settings_lines(never_orders).last() == ("Ordering days", "none")
   expect method_note(Shelf { opening_stock: 0, life: none }).contains("nothing spoils")
+}
+
+test "the method ends with the minimum order, if there is one" (shop: Shop) {
+  outcome = outcome_under(shop.settings(), shop)
+  change = Change {
+    product_name: "Tea",
+    reason: "",
+    date: date_of(0),
+    before: outcome,
+    after: outcome,
+  }
+
+  method = lines_under("How each day is replayed", change.document())
+  minimum = shop.shelf().minimum_order
+  if minimum == 0 {
+    expect method.size == 4 and not change.document().lower_ascii().contains("minimum")
+  } else {
+    expect method[4..] == [
+      "Minimum order: {minimum} units, under both the old and the new settings.",
+      "Smaller orders were raised to the fewest whole cases that reach it, even if",
+      "that took the stock past the target.",
+    ]
+  }
 }
 
 test "the note on demand accounts for a day that outsold only its own weekday" {

@@ -401,6 +401,7 @@ test "a minimum raises the new settings' small orders, and leaves larger ones" w
     expect new_figures(process) == "~99.0% ~11 ~36.8 ~44"
     expect Set.of(saved_orders("old")) == Set.of([72, 84])
     expect saved_orders("new").sorted() == List.filled(22, 48) + [60]
+    expect saved_yogurt() is some(document) and document.contains("Minimum order: 48 units")
   })
 }
 
@@ -446,5 +447,31 @@ test "the form shows the minimum, and the keys pass over it" with scenarios {
     press(process, "{down.repeat(5)}30", "Reorder level 24 30 ")
     press(process, "\x1b[A2", "Ordering days M·W·F·· MTW·F·· ")
     expect screen(process).contains("│ Minimum order 48 48 ││")
+  })
+}
+
+test "a minimum of 0 gives the same screens and saved change as none" with scenarios {
+  files = [
+    ("none.json", yogurt_json.bytes),
+    ("zero.json", with_minimum(yogurt_json, "0").bytes),
+    ("yogurt.csv", yogurt_csv.bytes),
+  ]
+
+  scenarios.run(main, autostart: false, files: files, () => {
+    without = start_command("none.json yogurt.csv", has_terminal: true)
+    zero = start_command("zero.json yogurt.csv", has_terminal: true)
+    for (keys, expected) in [
+      ("", "112 days replayed"),
+      ("r", "level 49 and target 61"),
+      ("\rs", "Reason"),
+    ] {
+      press(without, keys, expected)
+      press(zero, keys, expected)
+      expect screen(zero) == screen(without) and not screen(zero).contains("Minimum")
+    }
+
+    press(without, "\r", "Saved for review")
+    press(zero, "\r", "Saved for review")
+    expect saved_yogurt(1) is not none and saved_yogurt(2) == saved_yogurt(1)
   })
 }
