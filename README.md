@@ -65,12 +65,15 @@ If the five new settings are exactly those that the last recommendation you acce
 
 ## Its files
 - **The product** is JSON, like [sample/yogurt.json](sample/yogurt.json): a name, the stock on the first morning, the shelf life and the current settings. Leave out `shelf_life_days` if it doesn't spoil.
+- **A supplier's minimum** goes in the product, beside the shelf life, as in `"minimum_order": 48`. It's a number of units from 0 to 999999999, and there's no minimum if it's 0 or left out, as in the sample. The form shows it and a saved change states it, but it isn't a setting, and no key changes it.
 - **The sales** are CSV, like [sample/yogurt.csv](sample/yogurt.csv), with one row for each day: `date`, `sold`, and `shelf_empty`, which is `yes` if the shelf was empty at any time that day, and otherwise `no`.
 
 A day when the shop was closed is a row that sold 0, with `shelf_empty` as `no`. It counts as a stocked day, so it can lower later estimates, and orders and deliveries still happen on it.
 
 ## How it replays
 Each morning of an ordering day, if the stock on the shelf and on order is at or below the reorder level, it orders the fewest cases that reach the target. Then the day's delivery arrives, the oldest stock is sold first, and expired stock is thrown out.
+
+An order that's smaller than the supplier's minimum is raised to it, even if that takes the stock past the target. Orders still come in whole cases, so a minimum of 50 in cases of 12 means 60. The minimum never causes an order. It applies to the old and the new settings, and to all that `f`, `r` and the trial replay.
 
 An empty day's demand is estimated from the last 56 stocked days before it. It takes those on the same weekday (or all, if there are none), and averages the ones that sold at least as much. The part above the recorded sales is kept apart, and a figure that holds any of it has a `~`. Once a replay has sold some of it, its stock and spoilage depend on the estimates, so those results have a `~` too. An empty day with no stocked day before it is unknown (`?`), and then missed sales and the share served are marked. Later days are never used, so estimates are low when a history opens on empty shelves.
 
@@ -80,7 +83,8 @@ These hold whenever the code returns. Each says where its proof stops.
 - **The history is the sales rows.** No row is dropped, changed or made up, no date is skipped or repeated, and rows are only refused for their dates if there are none, or one really is missing or repeated. Parsing the CSV into rows is only tested.
 - **No hindsight.** If two sales files have the same rows before a date, in any order, then the same is ordered on that date.
 - **Estimates** come from earlier stocked days alone, and never make a day busier than the busiest of those. An empty day is never labeled as recorded, and is unknown just when no stocked day came before it. The exact size of an estimate is only tested.
-- **Orders** are placed just on the ordering days when stock is down to the reorder level and short of the target. They count all the stock that's on order, come in whole cases, reach the target without a case to spare, and arrive on the date that the delay gives.
+- **Orders** are placed just on the ordering days when stock is down to the reorder level and short of the target. They count all the stock that's on order, come in whole cases, are the fewest cases that reach both the target and the minimum, and arrive on the date that the delay gives.
+- **No order is smaller than the product's minimum,** under the old or the new settings, or in a replay by `f`, `r` or the trial. Reading the minimum from the file, and showing it in the form and the document, are only tested. So is that neither mentions it when there's none.
 - **The stock balances.** Opening stock plus deliveries equals sales plus spoilage plus closing stock, on each day and in the totals. No sale is missed while there's stock.
 - **Shelf life.** With the oldest sold first, no unit is sold before it arrives or after its last day. What's left of a delivery is thrown out on that day, and nothing is thrown out on any other, or if there's no shelf life.
 - **The figures.** The text of each figure and change in the comparison, and of each cell in a ledger, is what the replay gives, with a `~` just where NOTES.md says. The totals never mix estimated demand into recorded sales. An Old or New result with no `~` is what the recorded sales alone would give, except for the recorded part of the missed sales. Where that text goes on the screen and in the document is only tested.
