@@ -78,24 +78,28 @@ An order that's smaller than the supplier's minimum is raised to it, even if tha
 An empty day's demand is estimated from the last 56 stocked days before it. It takes those on the same weekday (or all, if there are none), and averages the ones that sold at least as much. The part above the recorded sales is kept apart, and a figure that holds any of it has a `~`. Once a replay has sold some of it, its stock and spoilage depend on the estimates, so those results have a `~` too. An empty day with no stocked day before it is unknown (`?`), and then missed sales and the share served are marked. Later days are never used, so estimates are low when a history opens on empty shelves.
 
 ## What's proved
-These hold whenever the code returns. Each says where its proof stops.
+The proofs cover what the program works out, whenever it gives an answer. **Reading the two files, which key does what, and putting the answers on the screen and in a saved change are only tested.** That goes for every rule below.
 
-- **The history is the sales rows.** No row is dropped, changed or made up, no date is skipped or repeated, and rows are only refused for their dates if there are none, or one really is missing or repeated. Parsing the CSV into rows is only tested.
-- **No hindsight.** If two sales files have the same rows before a date, in any order, then the same is ordered on that date.
-- **Estimates** come from earlier stocked days alone, and never make a day busier than the busiest of those. An empty day is never labeled as recorded, and is unknown just when no stocked day came before it. The exact size of an estimate is only tested.
-- **Orders** are placed just on the ordering days when stock is down to the reorder level and short of the target. They count all the stock that's on order, come in whole cases, are the fewest cases that reach both the target and the minimum, and arrive on the date that the delay gives.
-- **No order is smaller than the product's minimum,** under the old or the new settings, or in a replay by `f`, `r` or the trial. Reading the minimum from the file, and showing it in the form and the document, are only tested. So is that neither mentions it when there's none.
+- **The history is the sales rows.** No row is dropped, changed or made up, and no date is skipped or repeated. If the program says that a day is missing or repeated, it is.
+- **No hindsight.** With the same product and settings, two sales files that agree before a date give the same order on that date. This is about a replay's orders: `f` and `r` do choose settings by looking at the whole history.
+- **Estimates** are drawn only from earlier stocked days, and never make a day busier than the busiest of those. An empty day never counts as stocked, and is unknown exactly when no stocked day came before it. The size of an estimate is only tested, so nothing proves that it's large enough.
+- **Orders** are placed on an ordering day exactly when the stock on the shelf and on order is at or below the reorder level, and short of the target. Each is the fewest whole cases that reach both the target and the minimum, and arrives after the delay.
+- **No order is smaller than the product's minimum,** in any replay: the old settings, the new ones, `f`, `r` or the trial.
 - **The stock balances.** Opening stock plus deliveries equals sales plus spoilage plus closing stock, on each day and in the totals. No sale is missed while there's stock.
-- **Shelf life.** With the oldest sold first, no unit is sold before it arrives or after its last day. What's left of a delivery is thrown out on that day, and nothing is thrown out on any other, or if there's no shelf life.
-- **The figures.** The text of each figure and change in the comparison, and of each cell in a ledger, is what the replay gives, with a `~` just where NOTES.md says. The totals never mix estimated demand into recorded sales. An Old or New result with no `~` is what the recorded sales alone would give, except for the recorded part of the missed sales. Where that text goes on the screen and in the document is only tested.
-- **The evidence is for the form's settings.** Both replays use the same history, and the new one is of the settings in the form. So is the change that's handed over to be saved, and it only counts as saved if that succeeds. An open search or recommendation is of the form's other settings and the chosen goal. Using `f`'s answer changes only the reorder level, and accepting a recommendation leaves its five settings in the form. The change that's handed over has the last recommendation that was accepted just when the form holds those five. Which keys do these things, and the line of main that passes the change on to be saved, are only tested.
-- **A finished search** by `f` has the lowest level that meets the goal, or else no level up to the target meets it, and it has one that misses the least.
-- **A recommendation** is within the limit, and no pair up to the limit is better by the order above. It counts as meeting the goal just when it does in every period, and if it doesn't, no pair up to the limit does. Its periods and shortfalls are as described, and its results are from replays of the old and the recommended settings. How the verdict, the figures and the trial are worded in the dialog and the document, including the `~` of a period's share and of the orders, is only tested.
-- **The trial** has the best pair for the history without its last period, and there's one just when there are 56 days or more. If two histories differ only in what was sold, or when the shelf was empty, in their last period, it chooses the same pair for both. Picking out the last period's share to show is only tested.
-- **Saving can't replace a change.** Apart from reading, all that the program does to files is make folders and new files. A save makes at most one, and gives it that change's document.
+- **Shelf life.** With the oldest sold first, no unit is sold before it arrives or after its last day. A unit that's unsold is thrown out on its last day, and on no other. With no shelf life, nothing is thrown out.
+- **The figures** in the comparison, from "Missed sales" to "Left at the end", and their changes are what the replay gives, with a `~` exactly where NOTES.md says. So are a ledger's estimates, and its columns from Open to Left. Its dates and its column of recorded sales are only tested.
+- **Estimates are kept apart.** A replay's totals never count them as recorded sales. In the comparison, an Old or New figure with no `~` is what the recorded sales alone would give. The exception is the "recorded" line of missed sales. That line, and the stock in the chart, the ledgers and the saved balance, can depend on estimates and have no `~`.
+- **The evidence is for the form's settings.** The old and the new replay use the same history, and the new one uses the settings in the form. A change is made from those two replays. `f` and `r` use the chosen goal, and the form's other settings. Using `f`'s answer changes only the level, and accepting `r`'s changes only the level and the target.
+- **A change includes the last recommendation that you accepted** exactly when the form has the five settings that it left there.
+- **`f` finds the lowest level that meets the goal.** If no level up to the target does, it finds one that misses the least.
+- **`r` finds the best pair** up to the limit, by the periods and the order given above. The pair counts as meeting the goal exactly when it does in every period, and if it doesn't, no pair up to the limit does. Its results come from replays of the old and the recommended settings. The text of `r`'s figures, with their `~`, is only tested.
+- **The trial** has the best pair for the history without its last period, so that period's sales and empty shelves can't affect its choice. There's a trial exactly when there are 56 days or more. The share that it reports for the last period, and whether that met the goal, are only tested.
+- **Saving can't replace a change.** Apart from reading, the program only makes folders and new files. A save makes at most one file, which holds that change's document, and settings only count as saved if the save reports success.
 
 ## What's checked at run time
 Arithmetic overflow, indexes, the range of each number that's read or typed, and that the workbench has at least one day to replay.
 
 ## What's only tested
-Besides the jobs named above: reading the product, typing in the form, including when a new number starts, how the settings are written on the screen and in the document, the chart and its marks, the colors for better and worse, the title's counts of days, the document's stock balance and notes, and the question before quitting. Estimates, replays, the choice of a pair and typing are compared with plain models. A script times a year's recommendation. Saving is tested under crashes and disk faults, and with several planners at once.
+Besides the jobs named above: when a digit starts a new number, the chart and its marks, the colors for better and worse, the title's counts of days, the wording of `f`'s and `r`'s answers, a saved change's stock balance and notes, that a minimum is shown only when there is one, and the question before quitting.
+
+Estimates, replays, the choice of a pair and typing are compared with plain models. A script times a year's recommendation. Saving is tested under crashes and disk faults, and with several planners at once.
