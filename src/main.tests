@@ -322,10 +322,15 @@ test "with no ordering days, the closest pair is the lowest" with scenarios {
   })
 }
 
-test "other sales in the last period change the advice, and not the trial's pair" with scenarios {
+// The sample's sales, with a last period that sells this many each day and is never empty.
+fn yogurt_ending_in(sold: Number) -> Text {
   lines = yogurt_csv.lines()
-  quiet = lines.last_items(28).map(line => "{line.cut(',').0},5,no\n").join("")
-  on_files(yogurt_json, lines[..lines.size - 28].join("\n") + "\n" + quiet, "r", process => {
+  ending = lines.last_items(28).map(line => "{line.cut(',').0},{sold},no\n").join("")
+  lines[..lines.size - 28].join("\n") + "\n" + ending
+}
+
+test "other sales in the last period change the advice, and not the trial's pair" with scenarios {
+  on_files(yogurt_json, yogurt_ending_in(5), "r", process => {
     shown = recommendation(process)
     expect shown.contains("Recommended: level 50 and target 54")
     expect shown.contains("chose level 36 and target 54. In that period it served ~92.8%")
@@ -473,5 +478,54 @@ test "a minimum of 0 gives the same screens and saved change as none" with scena
     press(without, "\r", "Saved for review")
     press(zero, "\r", "Saved for review")
     expect saved_yogurt(1) is not none and saved_yogurt(2) == saved_yogurt(1)
+  })
+}
+
+const rice_json = `{"name": "Rice", "opening_stock": 60, "minimum_order": 48, "settings": {`
+  + `"reorder_level": 24, "target_stock": 36, "case_size": 12, "delivery_delay": 2, `
+  + `"ordering_days": ["mon", "thu"]}}`
+
+test "asking again after accepting gives the same limit and trial, and saves them" with scenarios {
+  (sales, pair, share) = each(
+    (Text(yogurt_csv), "level 50 and target 51", "~91.0%"),
+    (yogurt_ending_in(15), "level 54 and target 72", "~74.7%"),
+  )
+  offer = "Limit: a target of 100 Recommended: {pair}"
+  trial = "chose level 38 and target 81. In that period it served {share}, and fell short"
+  on_files(rice_json, sales, "{down}100r", process => {
+    first = recommendation(process)
+    expect first.contains(offer) and first.contains(trial)
+
+    press(process, "\r", "Target stock")
+    process.type_text("r")
+    second = recommendation(process)
+    expect second.contains(offer) and second.contains(trial)
+
+    press(process, "\rs\r", "Saved for review")
+    section = saved_recommendation(read_file("changes/{time.date(Clock.now())}-rice-1.txt")) else ""
+    expect section.contains(offer) and section.contains(trial)
+  })
+}
+
+test "after accepting, an arrow doesn't move the limit, and a typed target does" with scenarios {
+  on_files(rice_json, yogurt_csv, "{down}100r", process => {
+    _ = recommendation(process)
+    press(process, "\r{right}", "Target stock 36 52 ")
+    process.type_text("r")
+    held = recommendation(process)
+    expect held.contains("Limit: a target of 100 ")
+      and held.contains("chose level 38 and target 81.")
+
+    press(process, "{escape}60", "Target stock 36 60 ")
+    process.type_text("r")
+    typed = recommendation(process)
+    expect typed.contains("Limit: a target of 60 ")
+    expect typed.contains("chose level 49 and target 58. In that period it served ~80.4%")
+  })
+}
+
+test "until a recommendation is accepted, an arrow moves the limit" with scenarios {
+  on_sample("{down}{right}r", process => {
+    expect recommendation(process).contains("Limit: a target of 85 ")
   })
 }
