@@ -54,6 +54,10 @@ pub type App {
     identical(@last_accepted, old @last_accepted)
   }
 
+  // The trial shares the limit, so only the planner's own edits may move it. Whatever the program
+  // puts in the form was worked out with the last period's sales.
+  claim every method except [apply] { @bench.limit() == (old @bench).limit() }
+
   // The old settings and the history stay as they were read, and only a save counts as one.
   claim every method {
     identical(@bench.product, old @bench.product) and identical(@bench.past, old @bench.past)
@@ -70,7 +74,7 @@ spec fn is_asked_of(question: pair_search.Question, bench: Workbench, goal: Goal
     and identical(question.past, bench.past)
     and bench.form.holds_all_but_pair(question.settings)
     and question.goal == goal
-    and question.limit == max(bench.product.settings.target_stock, bench.form.target_stock)
+    and question.limit == bench.limit()
 }
 
 spec fn is_about_product(advised: Recommendation, bench: Workbench) -> Bool {
@@ -156,7 +160,7 @@ pub fn App.start_inquiry(edit self) {
     settings,
     past: @bench.past,
     goal: @goal,
-    limit: max(@bench.product.settings.target_stock, settings.target_stock),
+    limit: @bench.limit(),
   }))
 
   @continue_inquiry()

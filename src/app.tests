@@ -1,6 +1,8 @@
+import ./form { Digit, Field }
+import ./inputs { Product }
 import ./ordering { Number }
 import ./replay { Replay }
-import ./samples { date_of, milk_bench }
+import ./samples { Few, Shop, date_of, history_of, milk_bench }
 import ./totals { Totals }
 
 type Step = change(Edit) | search | inquire | raise_goal | use_level | accept | start_saving | close
@@ -96,4 +98,73 @@ test "a pair that was recommended for other settings isn't used" {
   state.apply(:increase)
   state.accept_recommendation()
   expect state.bench.form.reorder_level == 5 and state.last_accepted is none
+}
+
+// What a planner can do without copying any of a result. A number is typed whole, since Backspace
+// and then a digit would keep some digits of a target that was recommended.
+type Move =
+  | type_number(Field, Few)
+  | decrease(Field)
+  | increase(Field)
+  | erase(Field)
+  | lower_goal(Few)
+  | use_level
+  | accept
+
+type Moves = List<Move> where it.size <= 6
+
+fn edit_field(edit state: App, field: Field, changes: [Edit]) {
+  state.apply(:next_field)
+  while state.bench.form.selected != field { state.apply(:next_field) }
+  for change in changes { state.apply(change) }
+}
+
+fn ask(edit state: App) {
+  state.start_inquiry()
+  while state.dialog is :inquiry(_) { state.continue_inquiry() }
+}
+
+fn make_move(edit state: App, move: Move) {
+  match move {
+    :type_number(:target_stock, tens) => {
+      edit_field(edit state, :target_stock, [:digit(Digit(tens % 4)), :digit(5)])
+    }
+    :type_number(field, number) => edit_field(edit state, field, [:digit(Digit(number % 10))])
+    :decrease(field) => edit_field(edit state, field, [:decrease])
+    :increase(field) => edit_field(edit state, field, [:increase])
+    :erase(field) => edit_field(edit state, field, [:erase])
+    :lower_goal(step) => state.change_goal(-step)
+    :use_level => {
+      state.start_search()
+      state.use_found_level()
+    }
+    :accept => {
+      ask(edit state)
+      state.accept_recommendation()
+    }
+  }
+}
+
+test "whatever I do, the last period's sales affect neither the trial's limit nor its pair" (
+  shop: Shop,
+  other: Shop,
+  moves: Moves,
+) {
+  set_time_limit(120s)
+
+  // The old target is low, so that the form's decides the limit.
+  settings = Settings { ..shop.settings(), reorder_level: 0, target_stock: shop.reorder_level }
+  product = Product { ..shop.product(), settings }
+  trials = [shop, other].map(ending => {
+    var state = App(Workbench(product, history_of(shop.sales_over(28) + ending.sales_over(28))))
+    for move in [Move.type_number(:target_stock, 2), :accept] + moves {
+      make_move(edit state, move)
+    }
+
+    ask(edit state)
+    :recommendation(advised) = state.dialog else return none
+    some((advised.question.limit, advised.trial?.pair))
+  })
+
+  expect trials[0] == trials[1]
 }

@@ -39,14 +39,7 @@ test "an empty day with nothing to estimate from isn't passed off as recorded" {
 }
 
 fn outcome_under(settings: Settings, shop: Shop) -> Frozen<Outcome> {
-  product = Product {
-    name: "Tea",
-    opening_stock: shop.opening_stock,
-    shelf_life_days: shop.shelf().life,
-    minimum_order: shop.shelf().minimum_order,
-    settings,
-  }
-
+  product = Product { ..shop.product(), settings }
   Workbench(product, history_of(shop.sales() + [Sales.stocked(3)])).before
 }
 

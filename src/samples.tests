@@ -2,7 +2,7 @@
 import time { Date }
 import ./change { Change }
 import ./history { History }
-import ./inputs
+import ./inputs { Product }
 import ./ordering { Number, Positive, Settings, Weekday }
 import ./pair_search { Question }
 import ./recommendation { Inquiry, Recommendation }
@@ -74,6 +74,16 @@ pub fn Shop.settings(self) -> Settings {
     case_size: @spare_case_size + 1,
     delivery_delay: @delivery_delay,
     ordering_days: Set.of(Weekday.all.filter(day => not @days_off.has(day))),
+  }
+}
+
+pub fn Shop.product(self) -> Product {
+  Product {
+    name: "Tea",
+    opening_stock: @opening_stock,
+    shelf_life_days: @shelf().life,
+    minimum_order: @shelf().minimum_order,
+    settings: @settings(),
   }
 }
 

@@ -2,7 +2,7 @@
 import ./form { Edit, Form }
 import ./history { History }
 import ./inputs { Product }
-import ./ordering { Settings }
+import ./ordering { Number, Settings }
 import ./replay { Replay }
 import ./totals { Totals }
 
@@ -51,6 +51,9 @@ pub fn Workbench.new(product: Product, take past: History) -> Workbench {
   before = outcome_of(product, product.settings, past)
   Workbench { product, past: Frozen.of(past), form: Form(product.settings), before, after: before }
 }
+
+// The highest target that a recommendation may have.
+pub fn Workbench.limit(self) -> Number { max(@product.settings.target_stock, @form.target_stock) }
 
 pub fn Workbench.apply(edit self, change: Edit) {
   claim identical(@product, old @product) and identical(@past, old @past)
