@@ -14,7 +14,7 @@
 8. Stock is never sold after its shelf life, or thrown out before it.
 9. A number that I type is never joined to one that I typed before I pressed some other key.
 10. A recommendation is said to meet the goal just when it does in every period, and no pair up to the limit is better by the order in README.md.
-11. What was sold in the last period never affects which pair the trial chooses.
+11. What was sold in the last period never affects which pair the trial chooses, however often I ask and accept. A target that I type is my own choice, even if I've seen results.
 12. No replayed order is smaller than the product's minimum.
 13. With no minimum, nothing on a screen or in a saved change mentions one or is changed by one.
 
@@ -37,7 +37,7 @@
 - When a page of days is too wide for the screen, it leaves out In, then Order, and then Spoil, so that no figure is cut at 80 columns. A wider terminal and the saved change have them all.
 - `f` and `r` keep the other settings as they are in the form. They share one goal, which starts at 95%, counts estimated demand, and stays changed after Escape. A level above the target stops neither, and with a case of 0 neither opens.
 - A period's share is rounded down, and has a `~` if any day of the whole history was empty, even one in another period. The number of orders has one when spoilage does, and counts those that are still on their way at the end.
-- The trial has the same goal and limit as the recommendation.
+- The trial has the same goal and limit as the recommendation. After a recommendation is accepted, any digit in the target frees the limit, even one that leaves the number as it was. A digit in another field or in a dialog doesn't, and nor does a save or using `f`'s answer.
 - Only Enter accepts a recommendation, and only the last one that was accepted can go in a saved change. It's kept through edits, saves and changes of the goal, so its section comes back if the form returns to its five settings.
 - A manager reviews a change by reading the saved document. The program doesn't approve or apply it.
 - q asks before it drops unsaved settings, and Ctrl-C doesn't.

@@ -56,7 +56,8 @@ A saved change is a text file in `changes/`, or in the folder after `--out`. It 
 `r` opens a recommendation. ← and → change its goal, Enter puts the pair in the form once the search is done, and Escape leaves the form alone. On the sample it recommends level 49 and target 61, which serve 95% in each of four periods and spoil ~8, where `f`'s answer spoils ~33.
 
 - **Periods** are 28 days, counted back from the last day. Days left over at the start join the first, so a history under 56 days is one period. Each replay runs unbroken through them all. A period meets the goal if it serves at least that share of its demand, estimates included, and one with no demand serves 100%. Its shortfall is the fewest further units that it had to sell to meet the goal.
-- **The choice** is among every target from 0 up to the limit, with every level up to that target. The limit is the larger of the old target and the form's, so raise the form's to look further. The other settings are the form's. It takes the least total shortfall, then the least spoilage, the least average stock before rounding, the lower target and the lower level. If no pair meets the goal in every period, it says so, and offers the closest.
+- **The choice** is among every target from 0 up to the limit, with every level up to that target. The other settings are the form's. It takes the least total shortfall, then the least spoilage, the least average stock before rounding, the lower target and the lower level. If no pair meets the goal in every period, it says so, and offers the closest.
+- **The limit** is the larger of the old target and the form's, so raise the form's to look further. Once you accept a recommendation, the limit stays what it was until you next type a digit in the target. Arrows and Backspace don't move it. From that digit on, it follows the form again. The trial has the same limit, so **a target that you type after seeing results can carry your own hindsight into the trial.** So can the digits of a recommended target that you keep, by Backspace and then a digit.
 - **The trial** is the pair that the same rules choose for the history without its last period, and the share that this pair serves in that period when the whole history is replayed. It needs 56 days. **The trial is one period's evidence, and no forecast.** On the sample, its pair serves only ~75.8% there.
 
 A year of sales with a limit of 500 takes about three seconds, and twice the limit takes four times as long.

@@ -168,3 +168,23 @@ test "whatever I do, the last period's sales affect neither the trial's limit no
 
   expect trials[0] == trials[1]
 }
+
+test "an accepted limit stays until a digit is typed in the target" {
+  (field, change, limit) = each(
+    (Field.target_stock, Edit.increase, 30),
+    (Field.target_stock, Edit.decrease, 30),
+    (Field.target_stock, Edit.erase, 30),
+    (Field.reorder_level, Edit.digit(4), 30),
+    (Field.ordering_days, Edit.digit(4), 30),
+    (Field.target_stock, Edit.digit(4), 20),
+  )
+  var state = App(milk_bench())
+  edit_field(edit state, :target_stock, [:digit(3), :digit(0)])
+  accept_advice(edit state)
+  edit_field(edit state, field, [change])
+  expect state.bench.limit() == limit
+
+  // From that digit on, the arrows move it again.
+  edit_field(edit state, :target_stock, [:digit(4), :digit(0), :increase])
+  expect state.bench.limit() == 41
+}

@@ -132,9 +132,14 @@ pub fn Recommendation.meets_goal(self) -> Bool {
 }
 
 // If two histories have the same records before their last period, then the trial chooses the same
-// pair for both, whatever was sold in that period and whenever its shelf was empty.
+// pair for both, whatever was sold in that period and whenever its shelf was empty. The forms may
+// have different levels and targets, as they do once each has had its own recommendation accepted.
 pub proof fn trial_ignores_the_last_period(a: Recommendation, b: Recommendation) {
-  require identical(Question { ..a.question, past: b.question.past }, b.question)
+  require identical(
+    Question { ..a.question, past: b.question.past, settings: b.question.settings },
+    b.question,
+  )
+  require identical(a.question.settings_with(a.pair), b.question.settings_with(a.pair))
   require a.question.past.days.size == b.question.past.days.size
   require every i in 0..a.question.past.days.size - 28 {
     a.question.past.days[i].has_same_record(b.question.past.days[i])

@@ -34,6 +34,9 @@ pub type Workbench {
   pub readonly form: Form,
   pub readonly before: Frozen<Outcome>,
   pub readonly after: Frozen<Outcome>?,
+  // A recommended target was chosen with the last period's sales, so it mustn't set the limit of a
+  // later trial. This keeps the limit from before it, until a digit is typed in the target.
+  held_limit: Number? = none,
 }
   // Both sides replay the same history, and the new side is never out of date.
   claim is_outcome_of(@before, @product, @product.settings, @past)
@@ -46,14 +49,16 @@ pub fn Workbench.new(product: Product, take past: History) -> Workbench {
   require not past.days.is_empty()
 
   claim identical(result.product, product) and identical(result.past, past)
-  claim result.form.holds(product.settings)
+  claim result.form.holds(product.settings) and result.held_limit is none
 
   before = outcome_of(product, product.settings, past)
   Workbench { product, past: Frozen.of(past), form: Form(product.settings), before, after: before }
 }
 
 // The highest target that a recommendation may have.
-pub fn Workbench.limit(self) -> Number { max(@product.settings.target_stock, @form.target_stock) }
+pub fn Workbench.limit(self) -> Number {
+  @held_limit else max(@product.settings.target_stock, @form.target_stock)
+}
 
 pub fn Workbench.apply(edit self, change: Edit) {
   claim identical(@product, old @product) and identical(@past, old @past)
@@ -69,6 +74,20 @@ pub fn Workbench.apply(edit self, change: Edit) {
       @form.holds_all_but_pair(settings) == (old @form).holds_all_but_pair(settings)
     }
   }
+
+  // The limit follows the form from a digit in the target until a pair is next accepted.
+  spec types_target = change is :digit(_) and (old @form).selected is :target_stock
+  spec is_held = change is :set_pair(_, _) or ((old @held_limit) is not none and not types_target)
+  claim (@held_limit is not none) == is_held
+  claim @limit()
+    == if is_held {
+      (old self).limit()
+    } else {
+      max(@product.settings.target_stock, @form.target_stock)
+    }
+
+  if change is :set_pair(_, _) { @held_limit = @limit() }
+  if change is :digit(_) and @form.selected is :target_stock { @held_limit = none }
 
   var edited = @form
   edited.apply(change)
