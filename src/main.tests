@@ -8,7 +8,7 @@ import extra/tui
 import server/scenarios { HostProcess, becomes_true, read_file, run_command, start_command }
 import ./change { Change }
 import ./ordering { Number }
-import ./samples { milk_bench, milk_change, milk_csv, milk_json, with_minimum }
+import ./samples { Sales, steady, milk_bench, milk_change, milk_csv, milk_json, with_minimum }
 
 fn with_files(scene: fn()) {
   scenarios.run(
@@ -132,7 +132,7 @@ fn on_files(product: Str, sales: Str, keys: Str, scene: fn(HostProcess)) {
   files = [("yogurt.json", product.bytes), ("yogurt.csv", sales.bytes)]
   scenarios.run(main, autostart: false, files: files, () => {
     process = start_command("yogurt.json yogurt.csv", has_terminal: true)
-    press(process, "", "{sales.lines().size - 1} days replayed")
+    press(process, "", "╭ {sales.lines().size - 1} days")
     process.type_text(keys)
     scenarios.wait(1s)
     scene(process)
@@ -527,5 +527,76 @@ test "after accepting, an arrow doesn't move the limit, and a typed target does"
 test "until a recommendation is accepted, an arrow moves the limit" with scenarios {
   on_sample("{down}{right}r", process => {
     expect recommendation(process).contains("Limit: a target of 85 ")
+  })
+}
+
+// A sales file that starts on Monday 2026-09-07.
+fn csv_of(sales: [Sales]) -> Text {
+  var file = "date,sold,shelf_empty\n"
+  for day, entry in sales {
+    date = samples.date_of(245 + day)
+    file.add(match entry {
+      :stocked(sold) => "{date},{sold},no\n"
+      :empty(sold) => "{date},{sold},yes\n"
+    })
+  }
+
+  file
+}
+
+fn yogurt_with(setting: Str, was: Int, now: Int, product: Str = yogurt_json) -> Text {
+  expect product.contains("\"{setting}\": {was}")
+  product.replace("\"{setting}\": {was}", "\"{setting}\": {now}")
+}
+
+fn ran_out_for_seven_weeks() -> Text { csv_of(steady(7, 5) + List.filled(49, Sales.empty(12))) }
+
+fn saved_words(number: Int = 1) -> Text {
+  document = saved_yogurt(number) else panic("the change was saved")
+  document.words().list().join(" ")
+}
+
+fn nothing_added(days: Int) -> Text {
+  "{days} empty days had nothing added, so more sales may have been missed."
+}
+
+test "a shelf that ran out for seven weeks has its missed sales marked" with scenarios {
+  on_files(yogurt_with("reorder_level", 24, 60), ran_out_for_seven_weeks(), "", process => {
+    expect screen(process).contains("Missed sales ~0 ~0 same")
+  })
+}
+
+test "f, r and a saved change warn of empty days with nothing added" with scenarios {
+  on_files(yogurt_with("reorder_level", 24, 60), ran_out_for_seven_weeks(), "f", process => {
+    expect screen(process).contains("The lowest level that does is 36.")
+    expect screen(process).contains("49 empty days had nothing added")
+    press(process, "\rs\r", "Saved for review")
+    expect saved_words(1).contains(nothing_added(49))
+    expect saved_recommendation(saved_yogurt(1)) is none
+
+    process.type_text("r")
+    shown = recommendation(process)
+    expect shown.contains("level 36 and target 49") and shown.contains("Missed sales ~0 ~12 ")
+    expect shown.contains(nothing_added(49))
+    press(process, "\rs\r", "Saved for review")
+    expect (saved_recommendation(saved_yogurt(2)) else "").contains(nothing_added(49))
+  })
+}
+
+fn never_stocked(keys: Str, scene: fn(HostProcess)) {
+  on_files(
+    yogurt_with("opening_stock", 60, 0),
+    csv_of(List.filled(56, Sales.empty(0))),
+    keys,
+    scene,
+  )
+}
+
+test "a shelf that was never stocked doesn't meet the goal without a warning" with scenarios {
+  never_stocked("r", process => {
+    shown = recommendation(process)
+    expect shown.contains("level 0 and target 0 {meets}") and shown.contains(nothing_added(56))
+    press(process, "{escape}f", "The lowest level that does is 0.")
+    expect screen(process).contains("56 empty days had nothing added")
   })
 }
