@@ -27,12 +27,9 @@ spec fn Measure.amount(self, run: Replay) -> Int {
 
 spec fn Measure.needs_mark(self, run: Replay) -> Bool {
   match self {
-    :missed => any entry in run.entries {
-      entry.day.estimated() > 0 or entry.day.demand is :unknown
-    }
     :missed_recorded => false
     :missed_estimated => true
-    :served => any entry in run.entries { entry.day.demand is not :recorded }
+    :missed | :served => any entry in run.entries { entry.day.demand is not :recorded }
     :empty_days | :average_stock | :spoilage | :leftover => any entry in run.entries {
       entry.sold > entry.day.sold
     }

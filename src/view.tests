@@ -2,9 +2,10 @@
 import extra/tui
 import ./inputs { Product }
 import ./ledger
-import ./ordering { Settings }
+import ./ordering { Settings, Weekday }
 import ./replay
 import ./samples { milk_bench }
+import ./search { Goal }
 
 const down = "\x1b[B"
 const right = "\x1b[C"
@@ -460,4 +461,63 @@ test "the largest minimum is whole, even above a problem" {
   expect lines[7].starts_with("│ Minimum order 999999999 999999999 ││")
   expect lines[8].starts_with("│ The reorder level is above the ││")
   expect lines[9].starts_with("│ target stock. ││")
+}
+
+// The places where settings are offered with their evidence.
+type Offer = found | recommended | saved | saved_recommendation
+
+// Returns the words of that offer, and the replay of its settings. The form's delay and ordering
+// days are those of `other`, so that the old settings can't stand in for the new.
+fn words_of(
+  offer: Offer,
+  shop: samples.Shop,
+  other: samples.Shop,
+  days: Size,
+  goal: Goal,
+) -> (Text, replay.Replay) {
+  var state = App(Workbench(shop.product(), samples.history_of(shop.sales_over(days))))
+  var session = ui.Session.new((80, 24))
+  switched = Weekday.all.filter(day => shop.days_off.has(day) != other.days_off.has(day))
+  switches = switched.map(day => "{Int(day) + 1}").join("")
+  session.send_keys("\t\t\t{other.delivery_delay}\t{switches}")
+  _ = render(edit session, edit state)
+
+  state.change_goal(goal - state.goal)
+  if offer is :recommended | :saved_recommendation { state.start_inquiry() }
+  if offer is :saved { state.close_dialog() }
+  while state.dialog is :inquiry(_) { state.continue_inquiry() }
+  var text = render(edit session, edit state).replace("│", " ")
+
+  state.use_found_level()
+  state.accept_recommendation()
+  if offer is :saved | :saved_recommendation {
+    state.save(samples.date_of(0), proposal => {
+      (results, rest) = proposal.document().cut_text("\nRecommendation\n")
+      text = if offer is :saved { results } else { rest else "" }
+      "file"
+    })
+  }
+
+  after = state.bench.after else panic("what's offered is valid")
+  (text.words().list().join(" "), after.replay)
+}
+
+test "each warning is given exactly when its condition holds" (
+  offer: Offer,
+  shop: samples.Shop,
+  other: samples.Shop,
+  days: u8,
+  goal: Goal,
+) {
+  set_time_limit(120s)
+  (words, run) = words_of(offer, shop, other, 1 + days % 90, goal)
+
+  unestimated = run.entries.count(entry => ["~?", "~0"].has(ledger.estimate_cell(entry.day)))
+  expect words.contains("nothing added") == (unestimated > 0)
+  if unestimated > 0 {
+    expect words.contains(
+      " {unestimated.with_noun("empty day", "empty days")} had nothing added,"
+        + " so more sales may have been missed."
+    )
+  }
 }
