@@ -17,6 +17,7 @@
 11. What was sold in the last period never affects which pair the trial chooses, however often I ask and accept. A target that I type is my own choice, even if I've seen results.
 12. No replayed order is smaller than the product's minimum.
 13. With no minimum, nothing on a screen or in a saved change mentions one or is changed by one.
+14. Each warning is given exactly when its condition holds.
 
 ## Other rules
 - A sale that's missed is lost, and isn't made up on a later day.
@@ -24,8 +25,8 @@
 - The form shows a minimum order under both Old and New, in the line that's otherwise blank. The saved change states it with the method. Both give the product's own number, before it's rounded up to cases.
 - The delay is in calendar days, and 0 means the same morning. A shelf life includes the day of arrival.
 - On an empty day, recorded sales are served before estimated demand.
-- An empty day with no stocked day before it gets no estimate, and is marked `?`. It's replayed on its recorded sales, the title counts it as unknown, and the saved change warns that more may have been missed. One that outsold every comparable day is marked `~0`.
-- The share served has a `~` if any day of the history was empty. Missed sales have one if any demand was estimated, or any day is unknown. Their estimated part always does, and their recorded part never. The other results have one if that replay sold any estimated demand. A change has one if either of its figures does, unless it's "same". A day's sales or missed sales have one if any of them are estimated.
+- An empty day with no stocked day before it gets no estimate, and is marked `?`. It's replayed on its recorded sales, and the title counts it as unknown. One that outsold every comparable day, or sold just their average, is marked `~0`.
+- The share served and missed sales have a `~` if any day of the history was empty. The estimated part of missed sales always does, and their recorded part never. The other results have one if that replay sold any estimated demand. A change has one if either of its figures does, unless it's "same". A day's sales or missed sales have one if any of them are estimated.
 - A replayed day has an empty shelf if nothing is left when selling ends, before spoilage is thrown out. Average stock is the mean closing stock. The share of demand served is rounded down.
 - The recorded part of the missed sales, and the stock in the chart, the ledgers and the balance, have no `~`, so that it still tells estimated units from real ones. The saved change says that estimates can bear on them.
 - Sales rows may be in any order, but a missing or repeated day is refused.

@@ -64,6 +64,11 @@ A year of sales with a limit of 500 takes about three seconds, and twice the lim
 
 If the five new settings are exactly those that the last recommendation you accepted left in the form, the saved change has a section with all that the dialog showed then, and each period's dates and share served under the old and the new settings.
 
+## Warnings
+A warning changes no choice, verdict or figure, and stops nothing from being accepted or saved. A saved recommendation keeps those that its dialog showed.
+
+- **Empty days with nothing added.** An empty day gets no estimate if no stocked day came before it (`?`), and an estimate of nothing if no comparable day was busier (`~0`). **The demand on such a day can't be known** from the sales, so it's replayed on what it sold. `f`, `r` and a saved change say how many there are, and that more may have been missed.
+
 ## Its files
 - **The product** is JSON, like [sample/yogurt.json](sample/yogurt.json): a name, the stock on the first morning, the shelf life and the current settings. Leave out `shelf_life_days` if it doesn't spoil.
 - **A supplier's minimum** goes in the product, beside the shelf life, as in `"minimum_order": 48`. It's a number of units from 0 to 999999999, and there's no minimum if it's 0 or left out, as in the sample. The form shows it and a saved change states it, but it isn't a setting, and no key changes it.
@@ -76,7 +81,7 @@ Each morning of an ordering day, if the stock on the shelf and on order is at or
 
 An order that's smaller than the supplier's minimum is raised to it, even if that takes the stock past the target. Orders still come in whole cases, so a minimum of 50 in cases of 12 means 60. The minimum never causes an order. It applies to the old and the new settings, and to all that `f`, `r` and the trial replay.
 
-An empty day's demand is estimated from the last 56 stocked days before it. It takes those on the same weekday (or all, if there are none), and averages the ones that sold at least as much. The part above the recorded sales is kept apart, and a figure that holds any of it has a `~`. Once a replay has sold some of it, its stock and spoilage depend on the estimates, so those results have a `~` too. An empty day with no stocked day before it is unknown (`?`), and then missed sales and the share served are marked. Later days are never used, so estimates are low when a history opens on empty shelves.
+An empty day's demand is estimated from the last 56 stocked days before it. It takes those on the same weekday (or all, if there are none), and averages the ones that sold at least as much. The part above the recorded sales is kept apart, and a figure that holds any of it has a `~`. Once a replay has sold some of it, its stock and spoilage depend on the estimates, so those results have a `~` too. An empty day with no stocked day before it is unknown (`?`). Missed sales and the share served have a `~` whenever any day was empty. Later days are never used, so estimates are low when a history opens on empty shelves.
 
 ## What's proved
 The proofs cover what the program works out, whenever it gives an answer. **Reading the two files, which key does what, and putting the answers on the screen and in a saved change are only tested.** That goes for every rule below.

@@ -11,6 +11,7 @@ import ./periods { period_days }
 import ./recommendation { Recommendation, Results }
 import ./replay { Replay, Shelf }
 import ./totals { Totals }
+import ./warnings
 import ./workbench { Outcome }
 
 pub data Change {
@@ -99,13 +100,10 @@ fn results_table(before: Totals, after: Totals) -> Text {
     ])
   }
 
-  aligned(rows) + unknown_days_warning(before.unknown_days)
+  aligned(rows) + warning_lines(warnings.of_replay(after))
 }
 
-fn unknown_days_warning(days: Size) -> Text {
-  if days == 0 { return "" }
-  "\nDemand is unknown on {days.with_noun("day", "days")} (~?), so more sales may have been missed."
-}
+fn warning_lines(sentences: [Text]) -> Text { sentences.map(sentence => "\n{sentence}").join("") }
 
 fn recommendation_note(advised: Recommendation) -> Text {
   var rows: List<List<Text>> = [["", "Old", "Recommended"]]
@@ -117,7 +115,7 @@ fn recommendation_note(advised: Recommendation) -> Text {
     Goal: serve at least {advised.question.goal}% of demand in every period
     {advice.limit_line(advised.question.limit)}
     {advice.pair_line(advised)}
-    {advice.verdict(advised)}
+    {advice.verdict(advised)}{warning_lines(warnings.of_replay(advised.after.totals))}
 
     {aligned(rows)}
     {advice.trial_note(advised)}

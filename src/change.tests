@@ -34,7 +34,7 @@ test "an empty day with nothing to estimate from isn't passed off as recorded" {
   expect squeezed(results_table(Totals(run), Totals(run))).last_items(3) == [
     "Left at the end 48 48 same",
     "",
-    "Demand is unknown on 1 day (~?), so more sales may have been missed.",
+    "1 empty day had nothing added, so more sales may have been missed.",
   ]
 }
 

@@ -35,10 +35,9 @@ fn Measure.value(self, totals: Totals) -> Int {
 // An estimated sale takes real stock off the shelf, so it bears on all that happens afterward.
 fn Measure.holds_estimate(self, totals: Totals) -> Bool {
   match self {
-    :missed => totals.sold.estimated > 0 or totals.missed.estimated > 0 or totals.unknown_days > 0
+    :missed | :served => totals.estimated_days > 0 or totals.unknown_days > 0
     :missed_recorded => false
     :missed_estimated => true
-    :served => totals.estimated_days > 0 or totals.unknown_days > 0
     :empty_days | :average_stock | :spoilage | :leftover => totals.sold.estimated > 0
   }
 }

@@ -48,8 +48,8 @@ test "days of unknown demand aren't passed off as fully served" {
   expect figures(run_down(9, [:empty(2), :empty(0)])) == "~0 0 ~0 ~100.0% 0 7.0 0 7"
 }
 
-test "a share that rests on an estimate of 0 is marked too" {
-  expect figures(run_down(9, [:stocked(1), :empty(2)])) == "0 0 ~0 ~100.0% 0 7.0 0 6"
+test "missed sales and a share that rest on an estimate of 0 are marked too" {
+  expect figures(run_down(9, [:stocked(1), :empty(2)])) == "~0 0 ~0 ~100.0% 0 7.0 0 6"
 }
 
 test "with no demand, all of it is served" {

@@ -11,6 +11,7 @@ import ./recommendation { Recommendation, Results }
 import ./search { Search }
 import ./styles
 import ./totals { share_tenths }
+import ./warnings
 
 const width: ui.Length = :fixed(60)
 
@@ -43,13 +44,20 @@ fn goal_keys(edit app: App) {
 
 fn search_result(finished: Search) {
   level = finished.best_level
-  if finished.meets_goal() {
-    ui.text("The lowest level that does is {level}.", style: styles.good)
-  } else {
-    ui.text("No level up to the target stock does. The closest is {level}.", style: styles.warning)
-  }
-
   totals = finished.best_totals()
+  ui.column(() => {
+    if finished.meets_goal() {
+      ui.text("The lowest level that does is {level}.", style: styles.good)
+    } else {
+      ui.text(
+        "No level up to the target stock does. The closest is {level}.",
+        style: styles.warning,
+      )
+    }
+
+    show_warnings(warnings.of_replay(totals))
+  })
+
   ui.column(() => {
     for measure in [Measure.served, :missed, :average_stock, :spoilage] {
       figure = measure.figure(totals)
@@ -59,6 +67,10 @@ fn search_result(finished: Search) {
       })
     }
   })
+}
+
+fn show_warnings(sentences: [Text]) {
+  for sentence in sentences { ui.text(sentence, style: styles.warning) }
 }
 
 pub fn inquiry_dialog(edit app: App, running: PairSearch) {
@@ -79,6 +91,7 @@ pub fn recommendation_dialog(edit app: App, advised: Recommendation) {
       ui.label(advice.pair_line(advised))
       style = if advised.meets_goal() { styles.good } else { styles.warning }
       ui.text(advice.verdict(advised), style: style)
+      show_warnings(warnings.of_replay(advised.after.totals))
     })
 
     ui.row(gap: 3, () => {

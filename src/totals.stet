@@ -43,7 +43,8 @@ pub fn ran_out(entry: Entry) -> Bool { entry.sold == entry.opening + entry.deliv
 pub data Totals {
   days: Size,
   estimated_days: Size,
-  unknown_days: Size,  // They're replayed on their recorded sales alone.
+  unknown_days: Size,             // They're replayed on their recorded sales alone.
+  days_with_nothing_added: Size,  // the unknown days, and those with an estimate of 0
   opening: Int,
   delivered: Int,
   sold: Units,
@@ -70,12 +71,17 @@ pub fn Totals.new(run: Replay) -> Totals {
     == any entry in run.entries { entry.missed > max(entry.day.sold - entry.sold, 0) }
   claim (result.sold.estimated > 0) == any entry in run.entries { entry.sold > entry.day.sold }
   claim result.empty_days == run.entries.count(entry => entry.closing + entry.spoiled == 0)
+  claim result.days_with_nothing_added
+    == run.entries.count(entry => entry.day.demand is :unknown | :estimated(0))
 
   entries = run.entries
   Totals {
     days: entries.size,
     estimated_days: entries.count(entry => entry.day.demand is :estimated(_)),
     unknown_days: entries.count(entry => entry.day.demand is :unknown),
+    days_with_nothing_added: entries.count(
+      entry => entry.day.was_empty() and entry.day.estimated() == 0
+    ),
     opening: run.shelf.opening_stock,
     delivered: entries.sum(entry => entry.delivered),
     sold: Units {

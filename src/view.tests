@@ -463,6 +463,17 @@ test "the largest minimum is whole, even above a problem" {
   expect lines[9].starts_with("│ target stock. ││")
 }
 
+fn inside_dialog(screen: Str, margin: Size) -> Text {
+  var text = ""
+  for line in screen.lines() {
+    for char in line.char_list().first_items(80 - margin).last_items(80 - 2 * margin) {
+      text.push_char(char)
+    }
+  }
+
+  text
+}
+
 // The places where settings are offered with their evidence.
 type Offer = found | recommended | saved | saved_recommendation
 
@@ -486,7 +497,7 @@ fn words_of(
   if offer is :recommended | :saved_recommendation { state.start_inquiry() }
   if offer is :saved { state.close_dialog() }
   while state.dialog is :inquiry(_) { state.continue_inquiry() }
-  var text = render(edit session, edit state).replace("│", " ")
+  var text = inside_dialog(render(edit session, edit state), if offer is :found { 11 } else { 3 })
 
   state.use_found_level()
   state.accept_recommendation()

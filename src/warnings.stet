@@ -1,0 +1,13 @@
+// Where the evidence could mislead, worded once for both the dialogs and the saved change.
+import ./totals { Totals }
+
+// `totals` are those of the settings that are offered or saved.
+pub fn of_replay(totals: Totals) -> List<Text> {
+  var sentences = List<Text>()
+  if totals.days_with_nothing_added > 0 {
+    days = totals.days_with_nothing_added.with_noun("empty day", "empty days")
+    sentences.push("{days} had nothing added, so more sales may have been missed.")
+  }
+
+  sentences
+}
