@@ -600,3 +600,37 @@ test "a shelf that was never stocked doesn't meet the goal without a warning" wi
     expect screen(process).contains("56 empty days had nothing added")
   })
 }
+
+const no_order = "The proposed settings place no order, so this history doesn't test them."
+
+// The opening stock lasts for all of these 112 days.
+fn barely_selling(keys: Str, scene: fn(HostProcess)) {
+  sales = List.filled_by(112, day => Sales.stocked(day % 2))
+  on_files(yogurt_json.replace(`"shelf_life_days": 8,`, ""), csv_of(sales), keys, scene)
+}
+
+test "f and r warn when what they offer places no order, and of nothing else" with scenarios {
+  barely_selling("r", process => {
+    shown = recommendation(process)
+    expect shown.contains("level 0 and target 0 {meets} {no_order} Old Recommended")
+    expect shown.contains("Demand served 100.0% 100.0%")
+
+    press(process, "{escape}f", "The lowest level that does is 0.")
+    expect screen(process).contains("place no order")
+    expect not screen(process).contains("nothing added")
+  })
+}
+
+test "a saved change warns just when its new settings place no order" with scenarios {
+  (level, is_warned) = each((0, true), (25, false))
+  barely_selling("{level}s\r", _ => { expect saved_words().contains(no_order) == is_warned })
+}
+
+test "on a shelf that was never stocked, r's pair places no order and f's level does"
+    with scenarios {
+  never_stocked("r", process => {
+    expect recommendation(process).contains(no_order)
+    press(process, "{escape}f", "The lowest level that does is 0.")
+    expect not screen(process).contains("place no order")
+  })
+}
