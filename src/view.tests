@@ -531,4 +531,7 @@ test "each warning is given exactly when its condition holds" (
         + " so more sales may have been missed."
     )
   }
+
+  expect words.contains("place no order, so this history doesn't test them.")
+    == run.entries.all(entry => entry.ordered == 0)
 }
