@@ -38,6 +38,7 @@
 - When a page of days is too wide for the screen, it leaves out In, then Order, and then Spoil, so that no figure is cut at 80 columns. A wider terminal and the saved change have them all.
 - `f` and `r` keep the other settings as they are in the form. They share one goal, which starts at 95%, counts estimated demand, and stays changed after Escape. A level above the target stops neither, and with a case of 0 neither opens.
 - A period's share is rounded down, and has a `~` if any day of the whole history was empty, even one in another period. The number of orders has one when spoilage does, and counts those that are still on their way at the end.
+- An order that's still on its way at the end counts as placed, so it's enough to prevent the warning that there was none. The old settings and the trial's pair get no such warning.
 - The trial has the same goal and limit as the recommendation. After a recommendation is accepted, any digit in the target frees the limit, even one that leaves the number as it was. A digit in another field or in a dialog doesn't, and nor does a save or using `f`'s answer.
 - Only Enter accepts a recommendation, and only the last one that was accepted can go in a saved change. It's kept through edits, saves and changes of the goal, so its section comes back if the form returns to its five settings.
 - A manager reviews a change by reading the saved document. The program doesn't approve or apply it.

@@ -22,7 +22,7 @@ pub fn Row.figure(self, results: Results) -> Text {
     :missed => Measure.missed.figure(totals)
     :average_stock => Measure.average_stock.figure(totals)
     :spoilage => Measure.spoilage.figure(totals)
-    :orders => Measure.spoilage.figure_like(results.orders, totals)
+    :orders => Measure.spoilage.figure_like(totals.orders, totals)
   }
 }
 

@@ -31,10 +31,11 @@ test "an empty day with nothing to estimate from isn't passed off as recorded" {
   run = Replay(Shelf { opening_stock: 50, life: none }, daily_settings(), past)
   expect squeezed(ledger_table(run))[1] == "Mon 2026-01-05 2 ~? 50 0 0 0 2 0 0 48"
   expect squeezed(demand_note(past.days)).has("with nothing to go on (~?) 1")
-  expect squeezed(results_table(Totals(run), Totals(run))).last_items(3) == [
+  expect squeezed(results_table(Totals(run), Totals(run))).last_items(4) == [
     "Left at the end 48 48 same",
     "",
     "1 empty day had nothing added, so more sales may have been missed.",
+    "The proposed settings place no order, so this history doesn't test them.",
   ]
 }
 

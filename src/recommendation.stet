@@ -47,26 +47,16 @@ pub fn Inquiry.advance(edit self, days: Size) {
 }
 
 // What one replay of the whole history came to.
-pub type Results {
-  pub readonly totals: Totals,
-  pub readonly periods: List<Period>,
-  pub readonly orders: Size,
-}
+pub type Results { pub readonly totals: Totals, pub readonly periods: List<Period> }
 
 pub spec fn Results.are_of(self, run: Replay) -> Bool {
-  @totals == Totals(run)
-    and @periods == periods_of(run.entries)
-    and @orders == run.entries.count(entry => entry.ordered > 0)
+  @totals == Totals(run) and @periods == periods_of(run.entries)
 }
 
 fn Results.new(run: Replay) -> Results {
   claim result.are_of(run)
 
-  Results {
-    totals: Totals(run),
-    periods: periods_of(run.entries),
-    orders: run.entries.count(entry => entry.ordered > 0),
-  }
+  Results { totals: Totals(run), periods: periods_of(run.entries) }
 }
 
 pub fn Results.worst_period(self) -> Period {

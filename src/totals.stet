@@ -46,6 +46,7 @@ pub data Totals {
   unknown_days: Size,             // They're replayed on their recorded sales alone.
   days_with_nothing_added: Size,  // the unknown days, and those with an estimate of 0
   opening: Int,
+  orders: Size,  // These include any that are still on their way at the end.
   delivered: Int,
   sold: Units,
   missed: Units,
@@ -71,6 +72,7 @@ pub fn Totals.new(run: Replay) -> Totals {
     == any entry in run.entries { entry.missed > max(entry.day.sold - entry.sold, 0) }
   claim (result.sold.estimated > 0) == any entry in run.entries { entry.sold > entry.day.sold }
   claim result.empty_days == run.entries.count(entry => entry.closing + entry.spoiled == 0)
+  claim result.orders == run.entries.count(entry => entry.ordered > 0)
   claim result.days_with_nothing_added
     == run.entries.count(entry => entry.day.demand is :unknown | :estimated(0))
 
@@ -83,6 +85,7 @@ pub fn Totals.new(run: Replay) -> Totals {
       entry => entry.day.was_empty() and entry.day.estimated() == 0
     ),
     opening: run.shelf.opening_stock,
+    orders: entries.count(entry => entry.ordered > 0),
     delivered: entries.sum(entry => entry.delivered),
     sold: Units {
       recorded: entries.sum(entry => sold_on(entry).recorded),

@@ -9,5 +9,9 @@ pub fn of_replay(totals: Totals) -> List<Text> {
     sentences.push("{days} had nothing added, so more sales may have been missed.")
   }
 
+  if totals.orders == 0 {
+    sentences.push("The proposed settings place no order, so this history doesn't test them.")
+  }
+
   sentences
 }
