@@ -634,3 +634,53 @@ test "on a shelf that was never stocked, r's pair places no order and f's level 
     expect not screen(process).contains("place no order")
   })
 }
+
+fn missed_early(missed: Str, demand: Str) -> Text {
+  "Sales missed before the first possible delivery already fail the goal"
+    + " ({missed} of a period's {demand}), so a higher limit won't help."
+}
+
+test "r says when sales that no delivery could reach already fail the goal" with scenarios {
+  on_files(yogurt_with("opening_stock", 60, 0), yogurt_csv, "r", process => {
+    shown = recommendation(process)
+    expect shown.contains("level 49 and target 61 {closest} {missed_early("~15", "~280")} Old ")
+    expect shown.cut_text("Worst period ").1?.words().get(1) == "~94.6%"
+
+    press(process, left, "◂ 94% ▸")
+    expect recommendation(process).contains("level 49 and target 61 {meets} Old ")
+  })
+}
+
+fn has_warning(text: Str) -> Bool {
+  ["nothing added", "place no order", "first possible delivery"].any(words => text.contains(words))
+}
+
+test "the sample has no warning, even when no pair meets the goal" with scenarios {
+  on_sample("f", process => {
+    expect screen(process).contains("does is 33.") and not has_warning(screen(process))
+    process.type_text("{escape}r")
+    expect not has_warning(recommendation(process))
+    press(process, "\rs\r", "Saved for review")
+    expect not has_warning(saved_words())
+
+    process.type_text("{down.repeat(3)}5r")
+    shown = recommendation(process)
+    expect shown.contains(closest) and not has_warning(shown)
+  })
+}
+
+test "all three warnings are whole in r's dialog, and are saved" with scenarios {
+  product = yogurt_with("opening_stock", 60, 0, yogurt_with("reorder_level", 24, 60))
+  said = "Recommended: level 0 and target 0 {closest}"
+    + " {nothing_added(49)} {no_order} {missed_early("~287", "~287")} Old Recommended"
+  on_files(product, ran_out_for_seven_weeks(), "{down.repeat(4)}135r", process => {
+    shown = recommendation(process)
+    expect shown.contains("Recommend a level and a target") and shown.contains(said)
+    expect shown.contains("Missed sales ~10 ~623 ") and shown.contains("Orders placed ")
+    expect shown.contains("In that period it served ~0.0%, and fell short of the goal.")
+    expect shown.contains("enter use it left lower right higher escape cancel")
+
+    press(process, "\rs\r", "Saved for review")
+    expect (saved_recommendation(saved_yogurt()) else "").contains(said)
+  })
+}
