@@ -478,7 +478,8 @@ fn inside_dialog(screen: Str, margin: Size) -> Text {
 type Offer = found | recommended | saved | saved_recommendation
 
 // Returns the words of that offer, and the replay of its settings. The form's delay and ordering
-// days are those of `other`, so that the old settings can't stand in for the new.
+// days come from `other`, so that the old settings can't stand in for the new. The delay can be
+// longer than a period.
 fn words_of(
   offer: Offer,
   shop: samples.Shop,
@@ -490,7 +491,7 @@ fn words_of(
   var session = ui.Session.new((80, 24))
   switched = Weekday.all.filter(day => shop.days_off.has(day) != other.days_off.has(day))
   switches = switched.map(day => "{Int(day) + 1}").join("")
-  session.send_keys("\t\t\t{other.delivery_delay}\t{switches}")
+  session.send_keys("\t\t\t{other.delivery_delay.pow(2) / 3}\t{switches}")
   _ = render(edit session, edit state)
 
   state.change_goal(goal - state.goal)
@@ -511,6 +512,26 @@ fn words_of(
 
   after = state.bench.after else panic("what's offered is valid")
   (text.words().list().join(" "), after.replay)
+}
+
+// Goes through the days, and returns the missed sales and the demand of the first period that's
+// failed by what's missed before the first possible delivery.
+fn missed_too_early(run: replay.Replay, goal: Goal) -> (Int, Int)? {
+  count = max(run.entries.size / 28, 1)
+  var missed = List.filled(count, 0), demand = List.filled(count, 0), first_delivery: Int? = none
+  for day, entry in run.entries {
+    if first_delivery is none and run.settings.ordering_days.has(Weekday.all[day % 7]) {
+      first_delivery = day + run.settings.delivery_delay
+    }
+
+    period = max(count - 1 - (run.entries.size - 1 - day) / 28, 0)
+    demand[period] += entry.day.sold + entry.day.estimated()
+    if day < (first_delivery else run.entries.size) { missed[period] += entry.missed }
+  }
+
+  failed =
+    try List.filled_by(count, i => i).first_where(i => missed[i] * 100 > demand[i] * (100 - goal))
+  (missed[failed], demand[failed])
 }
 
 test "each warning is given exactly when its condition holds" (
@@ -534,4 +555,17 @@ test "each warning is given exactly when its condition holds" (
 
   expect words.contains("place no order, so this history doesn't test them.")
     == run.entries.all(entry => entry.ordered == 0)
+
+  is_recommended = offer is :recommended | :saved_recommendation
+  early = if is_recommended { missed_too_early(run, goal) } else { none }
+  expect words.contains("a higher limit won't help") == (early is not none)
+  if early is some((missed, demand)) {
+    mark = if run.entries.any(entry => entry.day.was_empty()) { "~" } else { "" }
+    expect words.contains("already fail the goal ({mark}{missed} of a period's {mark}{demand})")
+    expect words.contains("This is the closest.")
+  }
+
+  if offer is :found | :recommended {
+    expect words.contains("Goal: serve") and words.contains("escape cancel")
+  }
 }
