@@ -17,7 +17,7 @@
 11. What was sold in the last period never affects which pair the trial chooses, however often I ask and accept. A target that I type is my own choice, even if I've seen results.
 12. No replayed order is smaller than the product's minimum.
 13. With no minimum, nothing on a screen or in a saved change mentions one or is changed by one.
-14. Each warning is given exactly when its condition holds.
+14. Each warning is given exactly when its condition holds, and each dialog is whole at 80 by 24 with all of its warnings.
 
 ## Other rules
 - A sale that's missed is lost, and isn't made up on a later day.
@@ -39,6 +39,7 @@
 - `f` and `r` keep the other settings as they are in the form. They share one goal, which starts at 95%, counts estimated demand, and stays changed after Escape. A level above the target stops neither, and with a case of 0 neither opens.
 - A period's share is rounded down, and has a `~` if any day of the whole history was empty, even one in another period. The number of orders has one when spoilage does, and counts those that are still on their way at the end.
 - An order that's still on its way at the end counts as placed, so it's enough to prevent the warning that there was none. The old settings and the trial's pair get no such warning.
+- Sales missed before the first possible delivery include estimates, and leave out the day of that delivery. The warning gives them for the first period that they fail, beside its demand, and both have a `~` when missed sales do. A history that ends before its first ordering day has no possible delivery.
 - The trial has the same goal and limit as the recommendation. After a recommendation is accepted, any digit in the target frees the limit, even one that leaves the number as it was. A digit in another field or in a dialog doesn't, and nor does a save or using `f`'s answer.
 - Only Enter accepts a recommendation, and only the last one that was accepted can go in a saved change. It's kept through edits, saves and changes of the goal, so its section comes back if the form returns to its five settings.
 - A manager reviews a change by reading the saved document. The program doesn't approve or apply it.

@@ -115,7 +115,7 @@ fn recommendation_note(advised: Recommendation) -> Text {
     Goal: serve at least {advised.question.goal}% of demand in every period
     {advice.limit_line(advised.question.limit)}
     {advice.pair_line(advised)}
-    {advice.verdict(advised)}{warning_lines(warnings.of_replay(advised.after.totals))}
+    {advice.verdict(advised)}{warning_lines(warnings.of_recommendation(advised))}
 
     {aligned(rows)}
     {advice.trial_note(advised)}

@@ -74,7 +74,7 @@ fn show_warnings(sentences: [Text]) {
 }
 
 pub fn inquiry_dialog(edit app: App, running: PairSearch) {
-  question_dialog(running.question, () => {
+  question_dialog(running.question, gap: 1, () => {
     (tried, pairs) = (running.pairs_tried(), running.pair_count())
     ui.label("Tried {tried} of {pairs} pairs")
 
@@ -86,12 +86,14 @@ pub fn inquiry_dialog(edit app: App, running: PairSearch) {
 }
 
 pub fn recommendation_dialog(edit app: App, advised: Recommendation) {
-  question_dialog(advised.question, () => {
+  // At 24 rows, there's room for the blank lines and only one warning.
+  sentences = warnings.of_recommendation(advised)
+  question_dialog(advised.question, gap: if sentences.size > 1 { 0 } else { 1 }, () => {
     ui.column(() => {
       ui.label(advice.pair_line(advised))
       style = if advised.meets_goal() { styles.good } else { styles.warning }
       ui.text(advice.verdict(advised), style: style)
-      show_warnings(warnings.of_replay(advised.after.totals))
+      show_warnings(sentences)
     })
 
     ui.row(gap: 3, () => {
@@ -110,8 +112,8 @@ pub fn recommendation_dialog(edit app: App, advised: Recommendation) {
   })
 }
 
-fn question_dialog(question: Question, children: fn()) {
-  ui.dialog("recommend", "Recommend a level and a target", width: wide, gap: 1, () => {
+fn question_dialog(question: Question, gap: Size, children: fn()) {
+  ui.dialog("recommend", "Recommend a level and a target", width: wide, gap: gap, () => {
     ui.column(() => {
       ui.label("Goal: serve at least ◂ {question.goal}% ▸ of demand in every period")
       ui.label(advice.limit_line(question.limit))

@@ -1,4 +1,5 @@
 // Recommends a level and a target, and tries the same rules on days that they haven't seen.
+import ./first_delivery
 import ./history
 import ./ordering { Settings }
 import ./pair_search { Pair, PairSearch, Question }
@@ -76,8 +77,10 @@ pub type Recommendation {
   pub readonly before: Results,
   pub readonly after: Results,
   pub readonly trial: Trial?,
+  pub readonly lost_period: Period?,  // It fails before anything can be delivered.
 }
   claim @question.is_best(@pair) and @after.are_of(@question.replay_with(@pair))
+  claim @lost_period == first_delivery.lost_period(@question.replay_with(@pair), @question.goal)
 
   // The trial's pair is chosen without the last period, and then replayed on the whole history.
   claim (@trial is none) == (@question.past.days.size < 56)
@@ -94,14 +97,16 @@ pub fn Recommendation.new(inquiry: Inquiry, before: Replay) -> Recommendation {
   claim identical(result.question, inquiry.choice.question) and result.before.are_of(before)
 
   question = inquiry.choice.question
+  run = question.replay_with(inquiry.choice.best)
   Recommendation {
     question,
     pair: inquiry.choice.best,
     before: Results(before),
-    after: Results(question.replay_with(inquiry.choice.best)),
+    after: Results(run),
     trial: inquiry.trial.map(search => {
       Trial { pair: search.best, results: Results(question.replay_with(search.best)) }
     }),
+    lost_period: first_delivery.lost_period(run, question.goal),
   }
 }
 
@@ -119,6 +124,22 @@ pub fn Recommendation.meets_goal(self) -> Bool {
   }
 
   @after.periods.all(period => period.meets(@question.goal))
+}
+
+// When a period is lost, no pair at all meets the goal, so a higher limit can't help.
+pub proof fn no_limit_saves_a_lost_period(advised: Recommendation, other: Pair) {
+  require advised.lost_period is not none
+
+  claim not advised.question.is_met_by(other)
+
+  question = advised.question
+  if question.replay_with(other) returns run {
+    first_delivery.nothing_saves_a_lost_period(
+      question.replay_with(advised.pair),
+      run,
+      question.goal,
+    )
+  }
 }
 
 // If two histories have the same records before their last period, then the trial chooses the same

@@ -6,6 +6,7 @@ import ./ordering { Settings, Weekday }
 import ./replay
 import ./samples { milk_bench }
 import ./search { Goal }
+import ./warnings
 
 const down = "\x1b[B"
 const right = "\x1b[C"
@@ -188,6 +189,34 @@ test "the recommendation is whole at 80 by 24, even with huge figures" {
   expect screen.contains("Recommend a level and a target") and screen.contains("escape cancel")
   expect screen.contains("This is the closest.") and screen.contains("fell short of the goal.")
   expect screen.contains("│ Missed sales ~3002999966121 ~30029999")
+}
+
+test "the recommendation is whole with the widest warnings, alone or together" {
+  (sales, keys, count) = each(
+    (samples.steady(55, 999_999_999) + samples.steady(28, 1), "", 1),
+    (
+      [samples.Sales.empty(0)]
+        + samples.steady(54, 999_999_999)
+        + List.filled(1008, samples.Sales.empty(999_999_999)),
+      "\t135",
+      3,
+    ),
+  )
+  var state = App(
+    Workbench(
+      Product { ..milk_bench().product, opening_stock: 0 },
+      samples.history_of(sales + samples.steady(27, 1) + [samples.Sales.empty(0)]),
+    )
+  )
+  var session = ui.Session.new((80, 24))
+  session.send_keys("\t\t\t55{keys}r")
+  _ = render(edit session, edit state)
+  screen = inside_dialog(render(edit session, edit state), 3).words().list().join(" ")
+  :recommendation(advised) = state.dialog else panic("the search is short")
+  sentences = warnings.of_recommendation(advised)
+  expect sentences.size == count
+  for sentence in sentences { expect screen.contains(sentence.replace("\n", " ")) }
+  expect screen.contains("Recommend a level and a target") and screen.contains("escape cancel ──")
 }
 
 test "s saves the form's settings with a reason, in which letters aren't commands" {

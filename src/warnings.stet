@@ -1,4 +1,6 @@
 // Where the evidence could mislead, worded once for both the dialogs and the saved change.
+import ./comparison { Measure }
+import ./recommendation { Recommendation }
 import ./totals { Totals }
 
 // `totals` are those of the settings that are offered or saved.
@@ -11,6 +13,21 @@ pub fn of_replay(totals: Totals) -> List<Text> {
 
   if totals.orders == 0 {
     sentences.push("The proposed settings place no order, so this history doesn't test them.")
+  }
+
+  sentences
+}
+
+pub fn of_recommendation(advised: Recommendation) -> List<Text> {
+  totals = advised.after.totals
+  var sentences = of_replay(totals)
+  if advised.lost_period is some(period) {
+    missed = Measure.missed.figure_like(period.demand - period.sold, totals)
+    demand = Measure.missed.figure_like(period.demand, totals)
+    sentences.push("""
+      Sales missed before the first possible delivery already fail the goal
+      ({missed} of a period's {demand}), so a higher limit won't help.
+      """)
   }
 
   sentences
