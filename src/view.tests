@@ -598,3 +598,55 @@ test "each warning is given exactly when its condition holds" (
     expect words.contains("Goal: serve") and words.contains("escape cancel")
   }
 }
+
+fn cells_of(screen: Str, columns: Size) -> List<List<Char>> {
+  screen.lines().map(line => line.pad_end(columns).char_list())
+}
+
+// Blanks out the box that has this title, which leaves what shows around it.
+fn around_dialog(screen: Str, columns: Size, title: Str) -> List<List<Char>> {
+  var cells = cells_of(screen, columns)
+  top = screen.lines().find_where(line => line.contains("╭ {title}")) else panic("it's open")
+  first = screen.lines()[top].cut_text("╭ {title}").0.char_count()
+  last = first + (cells[top][first..].find('╮') else panic("it has a corner"))
+  height = cells[top..].find_where(row => row[first] == '╰') else panic("it has a bottom")
+  for row in top..=top + height {
+    for column in first..=last { cells[row][column] = ' ' }
+  }
+
+  cells
+}
+
+fn is_in_figure(char: Char) -> Bool { char is '0'..='9' | '~' | '+' | '-' | '.' | '%' | '?' | '…' }
+
+test "behind any dialog, on any screen, each figure is whole or isn't shown" (
+  shop: samples.Shop,
+  sold: Number,
+  wider: u8,
+  taller: samples.Few,
+  shows_days: Bool,
+) {
+  set_time_limit(120s)
+  (key, title) = each(("f", "Find"), ("r", "Recommend"), ("s", "Save"), ("q", "Quit"))
+  past = samples.history_of(shop.sales_over(30) + [samples.Sales.stocked(sold), :empty(0)])
+  columns = 80 + wider % 64
+  var state = App(Workbench(milk_bench().product, past))
+  var session = ui.Session.new((columns, 24 + taller))
+  session.send_keys(if shows_days { "14v" } else { "14" })
+  uncovered = render(edit session, edit state)
+
+  session.send_keys(key)
+  around = around_dialog(render(edit session, edit state), columns, title)
+  for row, cells in cells_of(uncovered, columns) {
+    var first = 0
+    for end in 0..=columns {
+      if end < columns and is_in_figure(cells[end]) { continue }
+      shown = around[row][first..end]
+      expect shown.all(char => char == ' ') or (shown == cells[first..end] and not shown.has('…'))
+      first = end + 1
+    }
+  }
+
+  session.send_keys(escape)
+  expect render(edit session, edit state) == uncovered
+}
