@@ -18,6 +18,7 @@
 12. No replayed order is smaller than the product's minimum.
 13. With no minimum, nothing on a screen or in a saved change mentions one or is changed by one.
 14. Each warning is given exactly when its condition holds, and each dialog is whole at 80 by 24 with all of its warnings.
+15. No dialog ever leaves part of a figure showing.
 
 ## Other rules
 - A sale that's missed is lost, and isn't made up on a later day.
@@ -43,4 +44,5 @@
 - The trial has the same goal and limit as the recommendation. After a recommendation is accepted, any digit in the target frees the limit, even one that leaves the number as it was. A digit in another field or in a dialog doesn't, and nor does a save or using `f`'s answer.
 - Only Enter accepts a recommendation, and only the last one that was accepted can go in a saved change. It's kept through edits, saves and changes of the goal, so its section comes back if the form returns to its five settings.
 - A manager reviews a change by reading the saved document. The program doesn't approve or apply it.
+- While a dialog is open, nothing else is on the screen.
 - q asks before it drops unsaved settings, and Ctrl-C doesn't.

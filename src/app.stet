@@ -36,7 +36,7 @@ pub type App {
   last_saved: Settings? = none,
   last_accepted: Frozen<Recommendation>? = none,
 }
-  // A search that's on the screen is always about the form that's behind it.
+  // A search that's on the screen is always about the form as it stands.
   claim if @dialog is :search(running) {
     running.question.shelf == @bench.product.shelf()
       and identical(running.question.past, @bench.past)

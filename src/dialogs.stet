@@ -1,4 +1,4 @@
-// The questions that are asked on top of the form.
+// The questions that are asked in place of the form.
 import io
 import time
 import extra/term_ui as ui
@@ -14,8 +14,6 @@ import ./totals { share_tenths }
 import ./warnings
 
 const width: ui.Length = :fixed(60)
-
-// At 80 columns, this leaves no part of a figure showing beside the dialog.
 const wide: ui.Length = :fixed(76)
 
 pub fn search_dialog(edit app: App, running: Search) {

@@ -19,7 +19,19 @@ const cell_width = 9
 const widest_comparison = 56
 const key_help = "↑↓ field  0-9 ←→ edit  [ ] scroll  v view  f find  r recommend  s save  q quit"
 
+// Nothing is drawn behind a dialog, since its edge could cut a figure off from its sign and its ~.
 pub fn show(edit app: App, store: fn(Change) -> Text fails io.Error) {
+  match app.dialog {
+    :closed => main_screen(edit app)
+    :search(running) => dialogs.search_dialog(edit app, running)
+    :inquiry(running) => dialogs.inquiry_dialog(edit app, running.choice)
+    :recommendation(advised) => dialogs.recommendation_dialog(edit app, copy advised)
+    :save => dialogs.save_dialog(edit app, store)
+    :quit => dialogs.quit_dialog(edit app)
+  }
+}
+
+fn main_screen(edit app: App) {
   typing_keys(edit app)
 
   ui.row(() => {
@@ -37,15 +49,6 @@ pub fn show(edit app: App, store: fn(Change) -> Text fails io.Error) {
   if ui.is_pressed(:char('s')) { app.start_saving() }
   if ui.is_pressed(:char('q')) {
     if app.has_unsaved_change() { app.confirm_quitting() } else { ui.quit() }
-  }
-
-  match app.dialog {
-    :closed => {}
-    :search(running) => dialogs.search_dialog(edit app, running)
-    :inquiry(running) => dialogs.inquiry_dialog(edit app, running.choice)
-    :recommendation(advised) => dialogs.recommendation_dialog(edit app, copy advised)
-    :save => dialogs.save_dialog(edit app, store)
-    :quit => dialogs.quit_dialog(edit app)
   }
 }
 

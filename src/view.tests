@@ -125,6 +125,11 @@ test "the form can't be edited behind a dialog" {
   expect screen_after("14{each("f", "r", "s", "q")}7+{down}{escape}") == screen_after("14")
 }
 
+test "keys that come straight after a dialog closes reach the form" {
+  keys = each("]", "7")
+  expect screen_after("14vqn{keys}") == screen_after("14v{keys}")
+}
+
 test "a key that does nothing changes nothing on the screen, even in a dialog" {
   keys = "14{each("", "f", "r", "s", "q")}"
   expect screen_after(keys + each("\x1b[E", "\x1bOP")) == screen_after(keys)
@@ -211,12 +216,12 @@ test "the recommendation is whole with the widest warnings, alone or together" {
   var session = ui.Session.new((80, 24))
   session.send_keys("\t\t\t55{keys}r")
   _ = render(edit session, edit state)
-  screen = inside_dialog(render(edit session, edit state), 3).words().list().join(" ")
+  screen = render(edit session, edit state).replace("│", " ").words().list().join(" ")
   :recommendation(advised) = state.dialog else panic("the search is short")
   sentences = warnings.of_recommendation(advised)
   expect sentences.size == count
   for sentence in sentences { expect screen.contains(sentence.replace("\n", " ")) }
-  expect screen.contains("Recommend a level and a target") and screen.contains("escape cancel ──")
+  expect screen.contains("Recommend a level and a target") and screen.contains("escape cancel ╰─")
 }
 
 test "s saves the form's settings with a reason, in which letters aren't commands" {
@@ -492,17 +497,6 @@ test "the largest minimum is whole, even above a problem" {
   expect lines[9].starts_with("│ target stock. ││")
 }
 
-fn inside_dialog(screen: Str, margin: Size) -> Text {
-  var text = ""
-  for line in screen.lines() {
-    for char in line.char_list().first_items(80 - margin).last_items(80 - 2 * margin) {
-      text.push_char(char)
-    }
-  }
-
-  text
-}
-
 // The places where settings are offered with their evidence.
 type Offer = found | recommended | saved | saved_recommendation
 
@@ -527,7 +521,7 @@ fn words_of(
   if offer is :recommended | :saved_recommendation { state.start_inquiry() }
   if offer is :saved { state.close_dialog() }
   while state.dialog is :inquiry(_) { state.continue_inquiry() }
-  var text = inside_dialog(render(edit session, edit state), if offer is :found { 11 } else { 3 })
+  var text = render(edit session, edit state).replace("│", " ")
 
   state.use_found_level()
   state.accept_recommendation()
@@ -600,7 +594,7 @@ test "each warning is given exactly when its condition holds" (
 }
 
 fn cells_of(screen: Str, columns: Size) -> List<List<Char>> {
-  screen.lines().map(line => line.pad_end(columns).char_list())
+  screen.split('\n').map(line => line.pad_end(columns).char_list())
 }
 
 // Blanks out the box that has this title, which leaves what shows around it.
