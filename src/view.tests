@@ -126,8 +126,8 @@ test "the form can't be edited behind a dialog" {
 }
 
 test "keys that come straight after a dialog closes reach the form" {
-  keys = each("]", "7")
-  expect screen_after("14vqn{keys}") == screen_after("14v{keys}")
+  key = each("]", "7")
+  expect screen_after("14vqn{key}") == screen_after("14v{key}")
 }
 
 test "a key that does nothing changes nothing on the screen, even in a dialog" {
@@ -197,31 +197,22 @@ test "the recommendation is whole at 80 by 24, even with huge figures" {
 }
 
 test "the recommendation is whole with the widest warnings, alone or together" {
-  (sales, keys, count) = each(
-    (samples.steady(55, 999_999_999) + samples.steady(28, 1), "", 1),
-    (
-      [samples.Sales.empty(0)]
-        + samples.steady(54, 999_999_999)
-        + List.filled(1008, samples.Sales.empty(999_999_999)),
-      "\t135",
-      3,
-    ),
+  // The first period is as long and as busy as can be, and nothing comes until it's over.
+  busy = samples.steady(54, 999_999_999) + [samples.Sales.empty(999_999_998)]
+  (later, days_off, count) = each(
+    (samples.steady(28, 1), "", 1),
+    (List.filled(1008, samples.Sales.empty(999_999_999)), "135", 3),
   )
-  var state = App(
-    Workbench(
-      Product { ..milk_bench().product, opening_stock: 0 },
-      samples.history_of(sales + samples.steady(27, 1) + [samples.Sales.empty(0)]),
-    )
-  )
+  var state = App(Workbench(milk_bench().product, samples.history_of(busy + later)))
   var session = ui.Session.new((80, 24))
-  session.send_keys("\t\t\t55{keys}r")
-  _ = render(edit session, edit state)
+  session.send_keys("\t\t\t55\t{days_off}r")
   screen = render(edit session, edit state).replace("│", " ").words().list().join(" ")
+
   :recommendation(advised) = state.dialog else panic("the search is short")
   sentences = warnings.of_recommendation(advised)
   expect sentences.size == count
   for sentence in sentences { expect screen.contains(sentence.replace("\n", " ")) }
-  expect screen.contains("Recommend a level and a target") and screen.contains("escape cancel ╰─")
+  expect screen.starts_with("╭ Recommend a level") and screen.contains("escape cancel ╰─")
 }
 
 test "s saves the form's settings with a reason, in which letters aren't commands" {
