@@ -1,7 +1,7 @@
 # Notes
 
 ## Open questions about the spec
-- What's ordered when the minimum isn't a whole number of cases? The ticket says to order the minimum, but that would break rule 3. So a smaller order is raised to the fewest whole cases that reach it: a minimum of 50, in cases of 12, orders 60. Would the supplier split a case instead?
+- Should Backspace and then a digit in a recommended target free the limit? The ticket says that any digit does, so it does. But the digits that are left came from the last period's sales, so 51 becomes 55 where 72 would become 75, and the trial's limit differs. That's taken to be a target that I typed, under rule 11.
 
 ## Rules that must always hold
 1. A replayed order uses only what was known that day.

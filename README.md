@@ -81,7 +81,7 @@ A day when the shop was closed is a row that sold 0, with `shelf_empty` as `no`.
 ## How it replays
 Each morning of an ordering day, if the stock on the shelf and on order is at or below the reorder level, it orders the fewest cases that reach the target. Then the day's delivery arrives, the oldest stock is sold first, and expired stock is thrown out.
 
-An order that's smaller than the supplier's minimum is raised to it, even if that takes the stock past the target. Orders still come in whole cases, so a minimum of 50 in cases of 12 means 60. The minimum never causes an order. It applies to the old and the new settings, and to all that `f`, `r` and the trial replay.
+An order that's smaller than the supplier's minimum is raised to it, even if that takes the stock past the target. The supplier never splits a case, so a minimum of 50 in cases of 12 means 60. The minimum never causes an order. It applies to the old and the new settings, and to all that `f`, `r` and the trial replay.
 
 An empty day's demand is estimated from the last 56 stocked days before it. It takes those on the same weekday (or all, if there are none), and averages the ones that sold at least as much. The part above the recorded sales is kept apart, and a figure that holds any of it has a `~`. Once a replay has sold some of it, its stock and spoilage depend on the estimates, so those results have a `~` too. An empty day with no stocked day before it is unknown (`?`). Missed sales and the share served have a `~` whenever any day was empty. Later days are never used, so estimates are low when a history opens on empty shelves.
 
@@ -101,13 +101,15 @@ The proofs cover what the program works out, whenever it gives an answer. **Read
 - **A change includes the last recommendation that you accepted** exactly when the form has the five settings that it left there.
 - **`f` finds the lowest level that meets the goal.** If no level up to the target does, it finds one that misses the least.
 - **`r` finds the best pair** up to the limit, by the periods and the order given above. The pair counts as meeting the goal exactly when it does in every period, and if it doesn't, no pair up to the limit does. Its results come from replays of the old and the recommended settings. The text of `r`'s figures, with their `~`, is only tested.
-- **The trial** has the best pair for the history without its last period, so that period's sales and empty shelves can't affect its choice. There's a trial exactly when there are 56 days or more. The share that it reports for the last period, and whether that met the goal, are only tested.
+- **The trial** has the best pair for the history without its last period, so for a given limit, that period's sales and empty shelves can't affect its choice. There's a trial exactly when there are 56 days or more. The share that it reports for the last period, and whether that met the goal, are only tested.
+- **Only your own edits move the limit.** Asking, accepting, using `f`'s answer and saving never do, and once you've accepted a recommendation, no edit does until a digit is typed in the target. So however often you ask and accept, the last period can't reach the trial through the limit, unless you type a target.
+- **The counts behind the warnings,** of empty days with nothing added and of orders placed, are the replay's. **When `r` finds that a higher limit won't help, no level and target at all meet the goal** with the form's other settings. That it finds this whenever the early missed sales fail a period, the figures that it gives, and that each warning appears just when it should are only tested.
 - **Saving can't replace a change.** Apart from reading, the program only makes folders and new files. A save makes at most one file, which holds that change's document, and settings only count as saved if the save reports success.
 
 ## What's checked at run time
 Arithmetic overflow, indexes, the range of each number that's read or typed, and that the workbench has at least one day to replay.
 
 ## What's only tested
-Besides the jobs named above: when a digit starts a new number, the chart and its marks, the colors for better and worse, the title's counts of days, the wording of `f`'s and `r`'s answers, a saved change's stock balance and notes, that a minimum is shown only when there is one, and the question before quitting.
+Besides the jobs named above: when a digit starts a new number, the chart and its marks, the colors for better and worse, the title's counts of days, the wording of `f`'s and `r`'s answers, a saved change's stock balance and notes, that a minimum is shown only when there is one, that each dialog is whole at 80 by 24 and leaves no part of a figure showing, and the question before quitting.
 
-Estimates, replays, the choice of a pair and typing are compared with plain models. A script times a year's recommendation. Saving is tested under crashes and disk faults, and with several planners at once.
+Estimates, replays, the choice of a pair, the warnings and typing are compared with plain models. A script times a year's recommendation. Saving is tested under crashes and disk faults, and with several planners at once.
