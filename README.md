@@ -67,7 +67,7 @@ If the five new settings are exactly those that the last recommendation you acce
 ## Warnings
 A warning changes no choice, verdict or figure, and stops nothing from being accepted or saved. A saved recommendation keeps those that its dialog showed.
 
-- **Empty days with nothing added.** An empty day gets no estimate if no stocked day came before it (`?`), and an estimate of nothing if no comparable day was busier (`~0`). **The demand on such a day can't be known** from the sales, so it's replayed on what it sold. `f`, `r` and a saved change say how many there are, and that more may have been missed.
+- **Empty days with nothing added.** An empty day gets no estimate if no stocked day came before it (`?`), and an estimate of nothing if the comparable days give no more than it sold (`~0`). **The demand on such a day can't be known** from the sales, so it's replayed on what it sold. `f`, `r` and a saved change say how many there are, and that more may have been missed.
 - **No order is placed.** If the settings that `f` or `r` offers, or the new ones in a saved change, place no order in the whole replay, it says that this history doesn't test them. That happens when the opening stock outlasts the history, for example.
 - **Sales missed before the first possible delivery.** That delivery is on the history's first ordering day plus the delay, by the form's settings, and with no ordering day there's none. When the sales missed before it are by themselves enough to fail a period, `r` says so, and that a higher limit won't help. Those days still count toward the goal.
 

@@ -57,6 +57,9 @@ pub type App {
   // The trial shares the limit, so only the planner's own edits may move it. Whatever the program
   // puts in the form was worked out with the last period's sales.
   claim every method except [apply] { @bench.limit() == (old @bench).limit() }
+  claim every method except [apply, accept_recommendation] {
+    @bench.held_limit == (old @bench).held_limit
+  }
 
   // The old settings and the history stay as they were read, and only a save counts as one.
   claim every method {
@@ -92,6 +95,11 @@ pub fn App.new(take bench: Workbench) -> App {
 
 // A dialog is about the form as it was, so an edit closes it.
 pub fn App.apply(edit self, change: Edit) {
+  claim if (old @bench).held_limit is some(held) {
+    @bench.held_limit == held
+      or (change is :digit(_) and (old @bench).form.selected is :target_stock)
+  }
+
   @dialog = :closed
   @bench.apply(change)
 }
@@ -186,6 +194,9 @@ pub fn App.accept_recommendation(edit self) {
   } else {
     identical(self, old self)
   }
+
+  // Its target doesn't become the limit at the next edit, either.
+  claim if old @dialog is :recommendation(shown) { @bench.held_limit == shown.question.limit }
 
   :recommendation(advised) = @dialog else return
   @last_accepted = advised

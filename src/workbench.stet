@@ -36,7 +36,7 @@ pub type Workbench {
   pub readonly after: Frozen<Outcome>?,
   // A recommended target was chosen with the last period's sales, so it mustn't set the limit of a
   // later trial. This keeps the limit from before it, until a digit is typed in the target.
-  held_limit: Number? = none,
+  pub readonly held_limit: Number? = none,
 }
   // Both sides replay the same history, and the new side is never out of date.
   claim is_outcome_of(@before, @product, @product.settings, @past)
