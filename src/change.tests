@@ -1,11 +1,10 @@
 import ./inputs { Product }
 import ./samples { Sales, Shop, daily_settings, date_of, history_of, milk_change }
+import ./spacing { squeezed, squeezed_lines }
 import ./workbench { Workbench }
 
-fn squeezed(text: Str) -> List<Text> { text.lines().map(line => line.words().list().join(" ")) }
-
 test "the document has the change, its reason and its evidence" {
-  lines = squeezed(milk_change(14, "Empty on Mondays").document())
+  lines = squeezed_lines(milk_change(14, "Empty on Mondays").document())
   expect lines.has(
     each(
       "Proposed reorder settings for Milk 1 L",
@@ -29,9 +28,9 @@ test "the document has the change, its reason and its evidence" {
 test "an empty day with nothing to estimate from isn't passed off as recorded" {
   past = history_of([:empty(2)])
   run = Replay(Shelf { opening_stock: 50, life: none }, daily_settings(), past)
-  expect squeezed(ledger_table(run))[1] == "Mon 2026-01-05 2 ~? 50 0 0 0 2 0 0 48"
-  expect squeezed(demand_note(past.days)).has("with nothing to go on (~?) 1")
-  expect squeezed(results_table(Totals(run), Totals(run))).last_items(4) == [
+  expect squeezed_lines(ledger_table(run))[1] == "Mon 2026-01-05 2 ~? 50 0 0 0 2 0 0 48"
+  expect squeezed_lines(demand_note(past.days)).has("with nothing to go on (~?) 1")
+  expect squeezed_lines(results_table(Totals(run), Totals(run))).last_items(4) == [
     "Left at the end 48 48 same",
     "",
     "1 empty day had nothing added, so more sales may have been missed.",
@@ -46,7 +45,7 @@ fn outcome_under(settings: Settings, shop: Shop) -> Frozen<Outcome> {
 
 // The lines of a section, without its title.
 fn lines_under(title: Str, document: Str) -> List<Text> {
-  lines = squeezed(document)
+  lines = squeezed_lines(document)
   first = lines.find(title) else panic("the document has every section")
   lines[first + 2..].split_where(line => line.is_empty())[0]
 }
@@ -126,7 +125,7 @@ test "the note on demand accounts for a day that outsold only its own weekday" {
   past = history_of([Sales.stocked(2)] + samples.steady(6, 100) + [Sales.empty(10)])
   expect estimate_cell(past.days[7]) == "~0"
 
-  note = demand_note(past.days).words().list().join(" ")
+  note = squeezed(demand_note(past.days))
   expect note.contains("Only those on its own weekday count, if there are any.")
   expect note.contains("If none did, nothing is added (~0).")
 }

@@ -7,8 +7,10 @@ import unix { FakeTerminal }
 import extra/tui
 import server/scenarios { HostProcess, becomes_true, read_file, run_command, start_command }
 import ./change { Change }
+import ./keyboard { backspace, down, escape, left, right, up }
 import ./ordering { Number }
 import ./samples { Sales, steady, milk_bench, milk_change, milk_csv, milk_json, with_minimum }
+import ./spacing { dialog_words, squeezed }
 
 fn with_files(scene: fn()) {
   scenarios.run(
@@ -25,7 +27,7 @@ fn open_milk() -> HostProcess { start_command("milk.json milk.csv", has_terminal
 fn screen(process: HostProcess, columns: Size = 80, rows: Size = 24) -> Text {
   var pane = tui.Pane.new(columns, rows, 0)
   _ = pane.push(process.terminal_output().bytes)
-  pane.frame(0).text().words().list().join(" ")
+  squeezed(pane.frame(0).text())
 }
 
 fn press(process: HostProcess, keys: Str, expected: Str) {
@@ -119,7 +121,7 @@ test "whatever fails, an earlier change is kept, and a new one is whole or absen
 }
 
 test "a key straight after Esc isn't lost" with scenarios {
-  with_files(() => press(open_milk(), "f\x1bv", "Day by day"))
+  with_files(() => press(open_milk(), "f{escape}v", "Day by day"))
 }
 
 const yogurt_json: Str = embed "../sample/yogurt.json"
@@ -144,7 +146,7 @@ fn saved_yogurt(number: Int = 1) -> Text? {
 }
 
 test "a new number starts after reading the days" with scenarios {
-  on_sample("\x1b[B60vv72", process => {
+  on_sample("{down}60vv72", process => {
     expect screen(process).contains("Target stock 84 72 ")
     expect screen(process).contains("Missed sales ~160 ~182 ")
     expect screen(process).contains("Spoilage 91 ~47 ")
@@ -155,12 +157,12 @@ test "a new number starts after a save" with scenarios {
   on_sample("33swhy\r30", process => {
     expect screen(process).contains("Reorder level 24 30 ││ Missed sales ~160 ~128 ")
     document = saved_yogurt() else panic("the change was saved")
-    expect document.words().list().join(" ").contains("Reorder level 24 33 changed")
+    expect squeezed(document).contains("Reorder level 24 33 changed")
   })
 }
 
 test "a new number starts after a dialog, scrolling, a stray key or a refused save" with scenarios {
-  on_sample(each("33f\x1b30", "33q\x1b30", "33]30", "33x30", "24s30"), process => {
+  on_sample(each("33f{escape}30", "33q{escape}30", "33]30", "33x30", "24s30"), process => {
     expect screen(process).contains("Reorder level 24 30 ")
   })
 }
@@ -173,13 +175,13 @@ test "a new number starts after Ctrl-L, a paste or a key that has no name" with 
 }
 
 test "digits that are typed in a dialog aren't typed in the field" with scenarios {
-  on_sample("3s12\x1b0", process => {
+  on_sample("3s12{escape}0", process => {
     expect screen(process).contains("Reorder level 24 0 ") and saved_yogurt() is none
   })
 }
 
 test "Backspace goes on with the number that's shown, whatever came before" with scenarios {
-  on_sample("33v\x7f5", process => {
+  on_sample("33v{backspace}5", process => {
     expect screen(process).contains("Reorder level 24 35 ││ Missed sales ~160 ~82 ")
   })
 }
@@ -194,28 +196,15 @@ test "resizing the terminal and waiting don't end a number" with scenarios {
 }
 
 test "a tenth digit is ignored, and doesn't end the number" with scenarios {
-  on_sample("\x1b[B12345678905", process => {
+  on_sample("{down}12345678905", process => {
     expect screen(process).contains("Target stock 84 123456789 ")
   })
 }
 
-const down = "\x1b[B"
-const right = "\x1b[C"
-const left = "\x1b[D"
-const escape = "\x1b"
-
-// Waits for a recommendation, and returns the text inside its dialog.
+// Waits for a recommendation, and returns the words of its dialog.
 fn recommendation(process: HostProcess) -> Text {
   expect becomes_true(1s, () => screen(process).contains("enter use it"))
-  var pane = tui.Pane.new(80, 24, 0)
-  _ = pane.push(process.terminal_output().bytes)
-  inside = pane.frame(0).text().lines().map(line => {
-    var text = ""
-    for char in line.char_list().first_items(77).last_items(74) { text.push_char(char) }
-    text
-  })
-
-  inside.join(" ").words().list().join(" ")
+  dialog_words(screen(process))
 }
 
 // The rows of a recommendation's table, from each side's figures in the ticket's order.
@@ -262,7 +251,7 @@ test "Enter puts the pair in the form" with scenarios {
 fn saved_recommendation(document: Text?) -> Text? {
   whole = document else panic("the change was saved")
   rest = try whole.cut_text("\nRecommendation\n--------------\n").1
-  rest.cut_text("\nStock balance\n").0.words().list().join(" ")
+  squeezed(rest.cut_text("\nStock balance\n").0)
 }
 
 fn yogurt_section() -> Text {
@@ -450,7 +439,7 @@ test "the form shows the minimum, and the keys pass over it" with scenarios {
     expect screen(process).contains("│ Minimum order 48 48 ││")
     expect old_figures(process) == "~86.0% ~160 31.1 91"
     press(process, "{down.repeat(5)}30", "Reorder level 24 30 ")
-    press(process, "\x1b[A2", "Ordering days M·W·F·· MTW·F·· ")
+    press(process, "{up}2", "Ordering days M·W·F·· MTW·F·· ")
     expect screen(process).contains("│ Minimum order 48 48 ││")
   })
 }
@@ -553,7 +542,7 @@ fn ran_out_for_seven_weeks() -> Text { csv_of(steady(7, 5) + List.filled(49, Sal
 
 fn saved_words(number: Int = 1) -> Text {
   document = saved_yogurt(number) else panic("the change was saved")
-  document.words().list().join(" ")
+  squeezed(document)
 }
 
 fn nothing_added(days: Int) -> Text {

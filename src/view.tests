@@ -1,17 +1,14 @@
 // A Session runs the view with no terminal.
 import extra/tui
 import ./inputs { Product }
+import ./keyboard { backspace, down, escape, left, right, up }
 import ./ledger
 import ./ordering { Settings, Weekday }
 import ./replay
 import ./samples { milk_bench }
 import ./search { Goal }
+import ./spacing { dialog_words, squeezed, squeezed_lines }
 import ./warnings
-
-const down = "\x1b[B"
-const right = "\x1b[C"
-const left = "\x1b[D"
-const escape = "\x1b"
 
 fn pretend_to_store(proposal: Change) -> Text {
   if proposal.reason == "full" { fail io.error("out", :full) }
@@ -28,7 +25,7 @@ fn render(edit session: ui.Session, edit state: App) -> Text {
 fn screen_after(keys: Str) -> Text {
   var state = App(milk_bench()), session = ui.Session.new((80, 24))
   session.send_keys(keys)
-  render(edit session, edit state).words().list().join(" ")
+  squeezed(render(edit session, edit state))
 }
 
 test "at first the new settings are the old ones" {
@@ -42,7 +39,7 @@ fn screen_for(sales: [samples.Sales], keys: Str = "") -> Text {
   var state = App(Workbench(milk_bench().product, samples.history_of(sales)))
   var session = ui.Session.new((80, 24))
   session.send_keys(keys)
-  render(edit session, edit state).words().list().join(" ")
+  squeezed(render(edit session, edit state))
 }
 
 test "days of unknown demand are counted and charted apart from estimated ones" {
@@ -159,7 +156,7 @@ test "a long search shows its progress, offers nothing early, and can be cancele
 }
 
 test "the key help names every key, and is whole at 80 columns" {
-  expect screen_after("").ends_with(key_help.words().list().join(" "))
+  expect screen_after("").ends_with(squeezed(key_help))
   expect key_help.contains("r recommend")
 }
 
@@ -190,7 +187,7 @@ test "the recommendation is whole at 80 by 24, even with huge figures" {
   state.start_inquiry()
   while state.dialog is :inquiry(_) { state.continue_inquiry() }
   var session = ui.Session.new((80, 24))
-  screen = render(edit session, edit state).words().list().join(" ")
+  screen = squeezed(render(edit session, edit state))
   expect screen.contains("Recommend a level and a target") and screen.contains("escape cancel")
   expect screen.contains("This is the closest.") and screen.contains("fell short of the goal.")
   expect screen.contains("│ Missed sales ~3002999966121 ~30029999")
@@ -206,7 +203,7 @@ test "the recommendation is whole with the widest warnings, alone or together" {
   var state = App(Workbench(milk_bench().product, samples.history_of(busy + later)))
   var session = ui.Session.new((80, 24))
   session.send_keys("\t\t\t55\t{days_off}r")
-  screen = render(edit session, edit state).replace("│", " ").words().list().join(" ")
+  screen = dialog_words(render(edit session, edit state))
 
   :recommendation(advised) = state.dialog else panic("the search is short")
   sentences = warnings.of_recommendation(advised)
@@ -272,7 +269,7 @@ test "the screen shows each figure under its own settings" (shop: samples.Shop, 
   past = samples.history_of(shop.sales().first_items(20) + [samples.Sales.stocked(3)])
   var state = App(Workbench(milk_bench().product, past)), session = ui.Session.new((100, 40))
   session.send_keys("{level % 21}v")
-  screen = render(edit session, edit state).words().list().join(" ")
+  screen = squeezed(render(edit session, edit state))
 
   before = state.bench.before
   after = state.bench.after else panic("the level is within the target")
@@ -302,7 +299,7 @@ fn day_panel(target: Number, sales: [samples.Sales]) -> (Workbench, Text) {
   var state = App(Workbench(product, samples.history_of(sales))), session = ui.Session.new((80, 24))
   session.send_keys("v")
   (_, panel) = render(edit session, edit state).cut_text("Day by day")
-  (state.bench, (panel else "").words().list().join(" "))
+  (state.bench, squeezed(panel else ""))
 }
 
 test "a shop that sells a thousand a day can read what it had left" {
@@ -353,12 +350,12 @@ test "Backspace erases a digit on a terminal that sends it as Ctrl-H" {
 
 test "each key works however the terminal spells it" {
   (before, usual, other) = each(
-    ("", "\x1b[A", "\x1bOA"),
+    ("", up, "\x1bOA"),
     ("", down, "\x1bOB"),
     ("", right, "\x1bOC"),
     ("", left, "\x1bOD"),
-    ("", "\x7f", "\x08"),
-    ("14sx", "\x7f", "\x08"),
+    ("", backspace, "\x08"),
+    ("14sx", backspace, "\x08"),
     ("v]", "\x1b[H", each("\x1bOH", "\x1b[1~", "\x1b[7~")),
     ("v", "\x1b[F", each("\x1bOF", "\x1b[4~", "\x1b[8~")),
   )
@@ -469,7 +466,7 @@ fn lines_with_minimum(minimum_order: Number, keys: Str) -> List<Text> {
   var state = App(Workbench(Product { ..milk.product, minimum_order }, milk.past))
   var session = ui.Session.new((80, 24))
   session.send_keys(keys)
-  render(edit session, edit state).lines().map(line => line.words().list().join(" "))
+  squeezed_lines(render(edit session, edit state))
 }
 
 test "the minimum takes a blank line of the form, and nothing else moves" {
@@ -512,7 +509,7 @@ fn words_of(
   if offer is :recommended | :saved_recommendation { state.start_inquiry() }
   if offer is :saved { state.close_dialog() }
   while state.dialog is :inquiry(_) { state.continue_inquiry() }
-  var text = render(edit session, edit state).replace("│", " ")
+  var text = dialog_words(render(edit session, edit state))
 
   state.use_found_level()
   state.accept_recommendation()
@@ -525,7 +522,7 @@ fn words_of(
   }
 
   after = state.bench.after else panic("what's offered is valid")
-  (text.words().list().join(" "), after.replay)
+  (squeezed(text), after.replay)
 }
 
 // Goes through the days, and returns the missed sales and the demand of the first period that's
