@@ -4,40 +4,30 @@ import system { FakeStdin, FakeStdout }
 import tasks
 import time
 import unix { FakeTerminal }
-import extra/tui
-import server/scenarios { HostProcess, becomes_true, read_file, run_command, start_command }
+import server/scenarios { HostProcess, becomes_true, run_command, write_file }
 import ./change { Change }
+import ./end_to_end/planner {
+  on_files, on_sample, open, press, recommendation, recommendation_in, saved_change, screen,
+  words_in,
+}
+import ./end_to_end/shops {
+  csv_of, rice_json, tea_json, yogurt_csv, yogurt_ending_in, yogurt_json, yogurt_with,
+}
 import ./keyboard { backspace, down, escape, left, right, up }
 import ./ordering { Number }
-import ./samples { Sales, steady, milk_bench, milk_change, milk_csv, milk_json, with_minimum }
-import ./spacing { dialog_words, squeezed }
-
-fn with_files(scene: fn()) {
-  scenarios.run(
-    main,
-    autostart: false,
-    files: [("milk.json", milk_json), ("milk.csv", milk_csv)],
-    scene,
-  )
+import ./samples {
+  Sales, date_of, milk_bench, milk_change, milk_csv, milk_json, steady, with_minimum,
 }
 
-fn open_milk() -> HostProcess { start_command("milk.json milk.csv", has_terminal: true) }
-
-// Returns the text on the screen, with one space between words.
-fn screen(process: HostProcess, columns: Size = 80, rows: Size = 24) -> Text {
-  var pane = tui.Pane.new(columns, rows, 0)
-  _ = pane.push(process.terminal_output().bytes)
-  squeezed(pane.frame(0).text())
-}
-
-fn press(process: HostProcess, keys: Str, expected: Str) {
-  process.type_text(keys)
-  expect becomes_true(1s, () => screen(process).contains(expected))
+// Sets up a machine that has the program, product.json and sales.csv.
+pub fn with_files(product: Str, sales: Str, scene: fn()) {
+  files = [("product.json", product.bytes), ("sales.csv", sales.bytes)]
+  scenarios.run(main, autostart: false, files: files, scene)
 }
 
 test "it shows the product, and q quits" with scenarios {
-  with_files(() => {
-    process = open_milk()
+  with_files(milk_json, milk_csv, () => {
+    process = open()
     press(process, "", "Milk 1 L")
     process.type_text("q")
     expect process.wait_for_exit(1s) == 0
@@ -45,8 +35,8 @@ test "it shows the product, and q quits" with scenarios {
 }
 
 test "Ctrl-C isn't a success" with scenarios {
-  with_files(() => {
-    process = open_milk()
+  with_files(milk_json, milk_csv, () => {
+    process = open()
     press(process, "", "Milk 1 L")
     process.type_text("\x03")
     expect process.wait_for_exit(1s) == 130
@@ -55,12 +45,12 @@ test "Ctrl-C isn't a success" with scenarios {
 
 test "it says why it can't start" with scenarios {
   (arguments, reason) = each(
-    ("none.json milk.csv", "can't read the product"),
-    ("milk.csv milk.csv", "can't read the product"),
-    ("milk.json milk.json", "can't read the sales"),
-    ("milk.json milk.csv", "can't use the terminal"),
+    ("none.json sales.csv", "can't read the product"),
+    ("sales.csv sales.csv", "can't read the product"),
+    ("product.json product.json", "can't read the sales"),
+    ("product.json sales.csv", "can't use the terminal"),
   )
-  with_files(() => {
+  with_files(milk_json, milk_csv, () => {
     ended = run_command(arguments)
     expect ended.exit_code == 1 and ended.stderr.contains(reason)
   })
@@ -81,31 +71,29 @@ test "the terminal is put back after SIGTERM"
   expect Terminal.mode is :normal and Signals.exit_signal == :term
 }
 
-fn saved_change(number: Int) -> Text? {
-  read_file("changes/{time.date(Clock.now())}-milk-1-l-{number}.txt")
-}
+const milk_stem = "milk-1-l"
 
 fn document_for(level: Number) -> Text {
   Change { ..milk_change(level, ""), date: time.date(Clock.now()) }.document()
 }
 
 test "planners who save at the same time each keep their change" with scenarios {
-  with_files(() => {
-    planners = [open_milk(), open_milk(), open_milk()]
+  with_files(milk_json, milk_csv, () => {
+    planners = [open(), open(), open()]
     for i, planner in planners { press(planner, "1{i}s", "Reason") }
     simulate(only: [], () => {
       _ = tasks.map_index(planners.size, i => planners[i].type_text("\rq"))
       for planner in planners { expect planner.wait_for_exit(1m) == 0 }
     })
 
-    documents = [1, 2, 3].filter_map(number => saved_change(number))
+    documents = [1, 2, 3].filter_map(number => saved_change(number, milk_stem))
     expect documents.sorted() == [document_for(10), document_for(11), document_for(12)]
   })
 }
 
 test "whatever fails, an earlier change is kept, and a new one is whole or absent" with scenarios {
-  with_files(() => {
-    process = open_milk()
+  with_files(milk_json, milk_csv, () => {
+    process = open()
     press(process, "12s\r", "Saved for review")
     press(process, "+s", "Reason")
     simulate(() => {
@@ -113,36 +101,15 @@ test "whatever fails, an earlier change is kept, and a new one is whole or absen
       scenarios.wait(1s)
     })
 
-    expect saved_change(1) == document_for(12)
-    if screen(process).contains("Saved for review") or saved_change(2) is not none {
-      expect saved_change(2) == document_for(13)
+    expect saved_change(1, milk_stem) == document_for(12)
+    if screen(process).contains("Saved for review") or saved_change(2, milk_stem) is not none {
+      expect saved_change(2, milk_stem) == document_for(13)
     }
   })
 }
 
 test "a key straight after Esc isn't lost" with scenarios {
-  with_files(() => press(open_milk(), "f{escape}v", "Day by day"))
-}
-
-const yogurt_json: Str = embed "../sample/yogurt.json"
-const yogurt_csv: Str = embed "../sample/yogurt.csv"
-
-// Opens the sample, types these keys and waits until they've all been handled.
-fn on_sample(keys: Str, scene: fn(HostProcess)) { on_files(yogurt_json, yogurt_csv, keys, scene) }
-
-fn on_files(product: Str, sales: Str, keys: Str, scene: fn(HostProcess)) {
-  files = [("yogurt.json", product.bytes), ("yogurt.csv", sales.bytes)]
-  scenarios.run(main, autostart: false, files: files, () => {
-    process = start_command("yogurt.json yogurt.csv", has_terminal: true)
-    press(process, "", "╭ {sales.lines().size - 1} days")
-    process.type_text(keys)
-    scenarios.wait(1s)
-    scene(process)
-  })
-}
-
-fn saved_yogurt(number: Int = 1) -> Text? {
-  read_file("changes/{time.date(Clock.now())}-greek-yogurt-500-g-{number}.txt")
+  with_files(milk_json, milk_csv, () => press(open(), "f{escape}v", "Day by day"))
 }
 
 test "a new number starts after reading the days" with scenarios {
@@ -156,8 +123,7 @@ test "a new number starts after reading the days" with scenarios {
 test "a new number starts after a save" with scenarios {
   on_sample("33swhy\r30", process => {
     expect screen(process).contains("Reorder level 24 30 ││ Missed sales ~160 ~128 ")
-    document = saved_yogurt() else panic("the change was saved")
-    expect squeezed(document).contains("Reorder level 24 33 changed")
+    expect words_in(saved_change()).contains("Reorder level 24 33 changed")
   })
 }
 
@@ -176,7 +142,7 @@ test "a new number starts after Ctrl-L, a paste or a key that has no name" with 
 
 test "digits that are typed in a dialog aren't typed in the field" with scenarios {
   on_sample("3s12{escape}0", process => {
-    expect screen(process).contains("Reorder level 24 0 ") and saved_yogurt() is none
+    expect screen(process).contains("Reorder level 24 0 ") and saved_change() is none
   })
 }
 
@@ -201,13 +167,7 @@ test "a tenth digit is ignored, and doesn't end the number" with scenarios {
   })
 }
 
-// Waits for a recommendation, and returns the words of its dialog.
-fn recommendation(process: HostProcess) -> Text {
-  expect becomes_true(1s, () => screen(process).contains("enter use it"))
-  dialog_words(screen(process))
-}
-
-// The rows of a recommendation's table, from each side's figures in the ticket's order.
+// The words of a recommendation's table. Each side has one figure for each of these titles.
 fn results(before: Str, after: Str) -> Text {
   titles =
     "Demand served,Worst period,Missed sales,Average stock,Spoilage,Orders placed".split(',').list()
@@ -247,13 +207,6 @@ test "Enter puts the pair in the form" with scenarios {
   })
 }
 
-// Returns the recommendation in a saved change, with one space between words.
-fn saved_recommendation(document: Text?) -> Text? {
-  whole = document else panic("the change was saved")
-  rest = try whole.cut_text("\nRecommendation\n--------------\n").1
-  squeezed(rest.cut_text("\nStock balance\n").0)
-}
-
 fn yogurt_section() -> Text {
   "Goal: serve at least 95% {yogurt_advice()}"
     + " Demand served in each period. Periods are 28 days, counted back from the last day,"
@@ -263,20 +216,18 @@ fn yogurt_section() -> Text {
 }
 
 test "a saved change has the recommendation that was accepted, and each period" with scenarios {
-  on_sample("r\rs\r", _ => {
-    expect saved_recommendation(saved_yogurt()) == yogurt_section()
-  })
+  on_sample("r\rs\r", _ => { expect recommendation_in(saved_change()) == yogurt_section() })
 }
 
 test "the section goes with an edit, and comes back as it was accepted" with scenarios {
   on_sample("r\r50s\r49r{right}{escape}s\r", _ => {
-    expect saved_recommendation(saved_yogurt(1)) is none
-    expect saved_recommendation(saved_yogurt(2)) == yogurt_section()
+    expect recommendation_in(saved_change(1)) is none
+    expect recommendation_in(saved_change(2)) == yogurt_section()
   })
 }
 
 test "a pair that's only seen and then typed gets no section" with scenarios {
-  on_sample("r{escape}49{down}61s\r", _ => { expect saved_recommendation(saved_yogurt()) is none })
+  on_sample("r{escape}49{down}61s\r", _ => { expect recommendation_in(saved_change()) is none })
 }
 
 test "the arrows change the goal, which r shares with f" with scenarios {
@@ -311,13 +262,6 @@ test "with no ordering days, the closest pair is the lowest" with scenarios {
   })
 }
 
-// The sample's sales, with a last period that sells this many each day and is never empty.
-fn yogurt_ending_in(sold: Number) -> Text {
-  lines = yogurt_csv.lines()
-  ending = lines.last_items(28).map(line => "{line.cut(',').0},{sold},no\n").join("")
-  lines[..lines.size - 28].join("\n") + "\n" + ending
-}
-
 test "other sales in the last period change the advice, and not the trial's pair" with scenarios {
   on_files(yogurt_json, yogurt_ending_in(5), "r", process => {
     shown = recommendation(process)
@@ -326,29 +270,16 @@ test "other sales in the last period change the advice, and not the trial's pair
   })
 }
 
-const tea_json = `{"name": "Tea", "opening_stock": 10, "settings": {`
-  + `"reorder_level": 10, "target_stock": 20, "case_size": 1, "delivery_delay": 0, `
-  + `"ordering_days": ["mon", "tue", "wed", "thu", "fri", "sat", "sun"]}}`
-
-// It sells 5 a day, and then 10.
-fn tea_csv(quiet_days: Size, busy_days: Size) -> Text {
-  "date,sold,shelf_empty\n"
-    + List
-      .filled_by(quiet_days + busy_days, day => {
-        "{samples.date_of(day)},{if day < quiet_days { 5 } else { 10 }},no\n"
-      })
-      .join("")
-}
-
 test "a shop that was never empty gets advice with no marks" with scenarios {
-  on_files(tea_json, tea_csv(32, 28), "r{left.repeat(5)}", process => {
+  sales = csv_of(steady(32, 5) + steady(28, 10), first_day: date_of(0))
+  on_files(tea_json, sales, "r{left.repeat(5)}", process => {
     shown = recommendation(process)
     expect shown.contains("◂ 90% ▸") and shown.contains("level 0 and target 9 {meets}")
     expect shown.contains(results("100.0% 100.0% 0 11.3 0 44", "90.2% 90.0% 43 1.1 0 43"))
     expect shown.contains("chose level 0 and target 5. In that period it served 50.0%")
 
     press(process, "\rs\r", "Saved for review")
-    section = saved_recommendation(read_file("changes/{time.date(Clock.now())}-tea-1.txt")) else ""
+    section = recommendation_in(saved_change(stem: "tea")) else ""
     expect section.ends_with(
       "2026-01-05 to 2026-02-05 100.0% 90.6% 2026-02-06 to 2026-03-05 100.0% 90.0%"
     )
@@ -356,7 +287,7 @@ test "a shop that was never empty gets advice with no marks" with scenarios {
 }
 
 test "55 days get advice, but no trial" with scenarios {
-  on_files(tea_json, tea_csv(28, 27), "r", process => {
+  on_files(tea_json, csv_of(steady(28, 5) + steady(27, 10)), "r", process => {
     shown = recommendation(process)
     expect shown.contains("level 0 and target 10") and shown.contains("A trial needs 56 days")
   })
@@ -383,7 +314,7 @@ fn new_figures(process: HostProcess) -> Text { compared(process, 1) }
 
 // Returns the orders in the saved change's ledger of the old or the new settings.
 fn saved_orders(side: Str) -> List<Int> {
-  document = saved_yogurt() else panic("the change was saved")
+  document = saved_change() else panic("the change was saved")
   rest = document.cut_text("Day by day, {side} settings\n").1 else panic("it has both ledgers")
   rows = rest.cut_text("\n\n").0.lines()[2..]
   rows.filter_map(row => row.words().list().last_items(6)[0].to_int()).filter(units => units > 0)
@@ -395,7 +326,7 @@ test "a minimum raises the new settings' small orders, and leaves larger ones" w
     expect new_figures(process) == "~99.0% ~11 ~36.8 ~44"
     expect Set.of(saved_orders("old")) == Set.of([72, 84])
     expect saved_orders("new").sorted() == List.filled(22, 48) + [60]
-    expect saved_yogurt() is some(document) and document.contains("Minimum order: 48 units")
+    expect saved_change() is some(document) and document.contains("Minimum order: 48 units")
   })
 }
 
@@ -425,9 +356,8 @@ test "f replays with the minimum" with scenarios {
 
 test "a bad minimum is refused by its name, before the screen opens" with scenarios {
   product = with_minimum(milk_json, each("-1", "2.5", `"48"`, "1000000000", "null"))
-  files = [("milk.json", product.bytes), ("milk.csv", milk_csv.bytes)]
-  scenarios.run(main, autostart: false, files: files, () => {
-    ended = run_command("milk.json milk.csv")
+  with_files(product, milk_csv, () => {
+    ended = run_command("product.json sales.csv")
     expect ended.exit_code == 1 and ended.stdout.is_empty()
     expect ended.stderr.contains("can't read the product")
       and ended.stderr.contains("minimum_order")
@@ -445,15 +375,10 @@ test "the form shows the minimum, and the keys pass over it" with scenarios {
 }
 
 test "a minimum of 0 gives the same screens and saved change as none" with scenarios {
-  files = [
-    ("none.json", yogurt_json.bytes),
-    ("zero.json", with_minimum(yogurt_json, "0").bytes),
-    ("yogurt.csv", yogurt_csv.bytes),
-  ]
-
-  scenarios.run(main, autostart: false, files: files, () => {
-    without = start_command("none.json yogurt.csv", has_terminal: true)
-    zero = start_command("zero.json yogurt.csv", has_terminal: true)
+  with_files(yogurt_json, yogurt_csv, () => {
+    write_file("zero.json", with_minimum(yogurt_json, "0"))
+    without = open()
+    zero = open("zero.json sales.csv")
     for (keys, expected) in [
       ("", "112 days replayed"),
       ("r", "level 49 and target 61"),
@@ -466,13 +391,9 @@ test "a minimum of 0 gives the same screens and saved change as none" with scena
 
     press(without, "\r", "Saved for review")
     press(zero, "\r", "Saved for review")
-    expect saved_yogurt(1) is not none and saved_yogurt(2) == saved_yogurt(1)
+    expect saved_change(1) is not none and saved_change(2) == saved_change(1)
   })
 }
-
-const rice_json = `{"name": "Rice", "opening_stock": 60, "minimum_order": 48, "settings": {`
-  + `"reorder_level": 24, "target_stock": 36, "case_size": 12, "delivery_delay": 2, `
-  + `"ordering_days": ["mon", "thu"]}}`
 
 test "asking again after accepting gives the same limit and trial, and saves them" with scenarios {
   (sales, pair, share) = each(
@@ -491,7 +412,7 @@ test "asking again after accepting gives the same limit and trial, and saves the
     expect second.contains(offer) and second.contains(trial)
 
     press(process, "\rs\r", "Saved for review")
-    section = saved_recommendation(read_file("changes/{time.date(Clock.now())}-rice-1.txt")) else ""
+    section = recommendation_in(saved_change(stem: "rice")) else ""
     expect section.contains(offer) and section.contains(trial)
   })
 }
@@ -519,31 +440,7 @@ test "until a recommendation is accepted, an arrow moves the limit" with scenari
   })
 }
 
-// A sales file that starts on Monday 2026-09-07.
-fn csv_of(sales: [Sales]) -> Text {
-  var file = "date,sold,shelf_empty\n"
-  for day, entry in sales {
-    date = samples.date_of(245 + day)
-    file.add(match entry {
-      :stocked(sold) => "{date},{sold},no\n"
-      :empty(sold) => "{date},{sold},yes\n"
-    })
-  }
-
-  file
-}
-
-fn yogurt_with(setting: Str, was: Int, now: Int, product: Str = yogurt_json) -> Text {
-  expect product.contains("\"{setting}\": {was}")
-  product.replace("\"{setting}\": {was}", "\"{setting}\": {now}")
-}
-
 fn ran_out_for_seven_weeks() -> Text { csv_of(steady(7, 5) + List.filled(49, Sales.empty(12))) }
-
-fn saved_words(number: Int = 1) -> Text {
-  document = saved_yogurt(number) else panic("the change was saved")
-  squeezed(document)
-}
 
 fn nothing_added(days: Int) -> Text {
   "{days} empty days had nothing added, so more sales may have been missed."
@@ -560,15 +457,15 @@ test "f, r and a saved change warn of empty days with nothing added" with scenar
     expect screen(process).contains("The lowest level that does is 36.")
     expect screen(process).contains("49 empty days had nothing added")
     press(process, "\rs\r", "Saved for review")
-    expect saved_words(1).contains(nothing_added(49))
-    expect saved_recommendation(saved_yogurt(1)) is none
+    expect words_in(saved_change(1)).contains(nothing_added(49))
+    expect recommendation_in(saved_change(1)) is none
 
     process.type_text("r")
     shown = recommendation(process)
     expect shown.contains("level 36 and target 49") and shown.contains("Missed sales ~0 ~12 ")
     expect shown.contains(nothing_added(49))
     press(process, "\rs\r", "Saved for review")
-    expect (saved_recommendation(saved_yogurt(2)) else "").contains(nothing_added(49))
+    expect (recommendation_in(saved_change(2)) else "").contains(nothing_added(49))
   })
 }
 
@@ -612,7 +509,9 @@ test "f and r warn when what they offer places no order, and of nothing else" wi
 
 test "a saved change warns just when its new settings place no order" with scenarios {
   (level, is_warned) = each((0, true), (25, false))
-  barely_selling("{level}s\r", _ => { expect saved_words().contains(no_order) == is_warned })
+  barely_selling("{level}s\r", _ => {
+    expect words_in(saved_change()).contains(no_order) == is_warned
+  })
 }
 
 test "on a shelf that was never stocked, r's pair places no order and f's level does"
@@ -650,7 +549,7 @@ test "the sample has no warning, even when no pair meets the goal" with scenario
     process.type_text("{escape}r")
     expect not has_warning(recommendation(process))
     press(process, "\rs\r", "Saved for review")
-    expect not has_warning(saved_words())
+    expect not has_warning(words_in(saved_change()))
 
     process.type_text("{down.repeat(3)}5r")
     shown = recommendation(process)
@@ -670,7 +569,7 @@ test "all three warnings are whole in r's dialog, and are saved" with scenarios 
     expect shown.contains("enter use it left lower right higher escape cancel")
 
     press(process, "\rs\r", "Saved for review")
-    expect (saved_recommendation(saved_yogurt()) else "").contains(said)
+    expect (recommendation_in(saved_change()) else "").contains(said)
   })
 }
 
