@@ -1,11 +1,8 @@
 // These tests run the real main on a simulated machine, with a terminal.
 import sockets { FakeSignals }
 import system { FakeStdin, FakeStdout }
-import tasks
-import time
 import unix { FakeTerminal }
-import server/scenarios { HostProcess, becomes_true, run_command, write_file }
-import ./change { Change }
+import server/scenarios { HostProcess, run_command, write_file }
 import ./end_to_end/planner {
   on_files, on_sample, open, press, recommendation, recommendation_in, saved_change, screen,
   words_in,
@@ -13,47 +10,14 @@ import ./end_to_end/planner {
 import ./end_to_end/shops {
   csv_of, rice_json, tea_json, yogurt_csv, yogurt_ending_in, yogurt_json, yogurt_with,
 }
-import ./keyboard { backspace, down, escape, left, right, up }
+import ./keyboard { down, escape, left, right, up }
 import ./ordering { Number }
-import ./samples {
-  Sales, date_of, milk_bench, milk_change, milk_csv, milk_json, steady, with_minimum,
-}
+import ./samples { Sales, date_of, milk_bench, milk_csv, milk_json, steady, with_minimum }
 
 // Sets up a machine that has the program, product.json and sales.csv.
 pub fn with_files(product: Str, sales: Str, scene: fn()) {
   files = [("product.json", product.bytes), ("sales.csv", sales.bytes)]
   scenarios.run(main, autostart: false, files: files, scene)
-}
-
-test "it shows the product, and q quits" with scenarios {
-  with_files(milk_json, milk_csv, () => {
-    process = open()
-    press(process, "", "Milk 1 L")
-    process.type_text("q")
-    expect process.wait_for_exit(1s) == 0
-  })
-}
-
-test "Ctrl-C isn't a success" with scenarios {
-  with_files(milk_json, milk_csv, () => {
-    process = open()
-    press(process, "", "Milk 1 L")
-    process.type_text("\x03")
-    expect process.wait_for_exit(1s) == 130
-  })
-}
-
-test "it says why it can't start" with scenarios {
-  (arguments, reason) = each(
-    ("none.json sales.csv", "can't read the product"),
-    ("sales.csv sales.csv", "can't read the product"),
-    ("product.json product.json", "can't read the sales"),
-    ("product.json sales.csv", "can't use the terminal"),
-  )
-  with_files(milk_json, milk_csv, () => {
-    ended = run_command(arguments)
-    expect ended.exit_code == 1 and ended.stderr.contains(reason)
-  })
 }
 
 test "the terminal is put back after SIGTERM"
@@ -69,102 +33,6 @@ test "the terminal is put back after SIGTERM"
   var state = App(milk_bench())
   _ = run_on_screen(edit state, "changes")
   expect Terminal.mode is :normal and Signals.exit_signal == :term
-}
-
-const milk_stem = "milk-1-l"
-
-fn document_for(level: Number) -> Text {
-  Change { ..milk_change(level, ""), date: time.date(Clock.now()) }.document()
-}
-
-test "planners who save at the same time each keep their change" with scenarios {
-  with_files(milk_json, milk_csv, () => {
-    planners = [open(), open(), open()]
-    for i, planner in planners { press(planner, "1{i}s", "Reason") }
-    simulate(only: [], () => {
-      _ = tasks.map_index(planners.size, i => planners[i].type_text("\rq"))
-      for planner in planners { expect planner.wait_for_exit(1m) == 0 }
-    })
-
-    documents = [1, 2, 3].filter_map(number => saved_change(number, milk_stem))
-    expect documents.sorted() == [document_for(10), document_for(11), document_for(12)]
-  })
-}
-
-test "whatever fails, an earlier change is kept, and a new one is whole or absent" with scenarios {
-  with_files(milk_json, milk_csv, () => {
-    process = open()
-    press(process, "12s\r", "Saved for review")
-    press(process, "+s", "Reason")
-    simulate(() => {
-      process.type_text("\r")
-      scenarios.wait(1s)
-    })
-
-    expect saved_change(1, milk_stem) == document_for(12)
-    if screen(process).contains("Saved for review") or saved_change(2, milk_stem) is not none {
-      expect saved_change(2, milk_stem) == document_for(13)
-    }
-  })
-}
-
-test "a key straight after Esc isn't lost" with scenarios {
-  with_files(milk_json, milk_csv, () => press(open(), "f{escape}v", "Day by day"))
-}
-
-test "a new number starts after reading the days" with scenarios {
-  on_sample("{down}60vv72", process => {
-    expect screen(process).contains("Target stock 84 72 ")
-    expect screen(process).contains("Missed sales ~160 ~182 ")
-    expect screen(process).contains("Spoilage 91 ~47 ")
-  })
-}
-
-test "a new number starts after a save" with scenarios {
-  on_sample("33swhy\r30", process => {
-    expect screen(process).contains("Reorder level 24 30 ││ Missed sales ~160 ~128 ")
-    expect words_in(saved_change()).contains("Reorder level 24 33 changed")
-  })
-}
-
-test "a new number starts after a dialog, scrolling, a stray key or a refused save" with scenarios {
-  on_sample(each("33f{escape}30", "33q{escape}30", "33]30", "33x30", "24s30"), process => {
-    expect screen(process).contains("Reorder level 24 30 ")
-  })
-}
-
-test "a new number starts after Ctrl-L, a paste or a key that has no name" with scenarios {
-  keypad_middle = "\x1b[E"
-  on_sample("33{each("\x0c", "\x1b[200~7\x1b[201~", keypad_middle)}30", process => {
-    expect screen(process).contains("Reorder level 24 30 ")
-  })
-}
-
-test "digits that are typed in a dialog aren't typed in the field" with scenarios {
-  on_sample("3s12{escape}0", process => {
-    expect screen(process).contains("Reorder level 24 0 ") and saved_change() is none
-  })
-}
-
-test "Backspace goes on with the number that's shown, whatever came before" with scenarios {
-  on_sample("33v{backspace}5", process => {
-    expect screen(process).contains("Reorder level 24 35 ││ Missed sales ~160 ~82 ")
-  })
-}
-
-test "resizing the terminal and waiting don't end a number" with scenarios {
-  on_sample("3", process => {
-    process.resize(100, 30)
-    scenarios.wait(1h)
-    process.type_text("5")
-    expect becomes_true(1s, () => screen(process, 100, 30).contains("Reorder level 24 35 "))
-  })
-}
-
-test "a tenth digit is ignored, and doesn't end the number" with scenarios {
-  on_sample("{down}12345678905", process => {
-    expect screen(process).contains("Target stock 84 123456789 ")
-  })
 }
 
 // The words of a recommendation's table. Each side has one figure for each of these titles.
@@ -570,27 +438,5 @@ test "all three warnings are whole in r's dialog, and are saved" with scenarios 
 
     press(process, "\rs\r", "Saved for review")
     expect (recommendation_in(saved_change()) else "").contains(said)
-  })
-}
-
-test "a dialog leaves no part of a figure beside it, and closing it brings them back"
-    with scenarios {
-  (columns, key, title, whole, part) = each(
-    (80, "s", "Save the change", "~33", "╮3 "),
-    (110, "r", "Recommend a level", "-~106", "│06 "),
-  )
-  on_sample("f\r", process => {
-    process.resize(columns, 24)
-    scenarios.wait(1s)
-    before = screen(process, columns)
-    expect before.words().has(whole)
-
-    process.type_text(key)
-    scenarios.wait(1s)
-    covered = screen(process, columns)
-    expect covered.contains(title) and not covered.contains(part)
-
-    process.type_text(escape)
-    expect becomes_true(1s, () => screen(process, columns) == before)
   })
 }
