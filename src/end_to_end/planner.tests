@@ -42,7 +42,11 @@ pub fn screen(process: HostProcess, columns: Size = 80, rows: Size = 24) -> Text
 
 // Waits for a recommendation, and returns the words of its dialog.
 pub fn recommendation(process: HostProcess) -> Text {
-  expect becomes_true(1s, () => screen(process).contains("enter use it"))
+  expect becomes_true(1s, () => {
+    shown = screen(process)
+    shown.contains("Recommend a level and a target") and shown.contains("enter use it")
+  })
+
   dialog_words(screen(process))
 }
 

@@ -1,12 +1,13 @@
-// Saving a change while other planners do, or while the machine fails.
+// Where a change is saved, and what other planners and a failing machine can do to it.
 import tasks
 import time
-import server/scenarios
+import server/scenarios { main_host, read_file }
 import ../change { Change }
 import ../main { with_files }
 import ../ordering { Number }
 import ../samples { milk_change, milk_csv, milk_json }
-import ./planner { open, press, saved_change, screen }
+import ./planner { open, press, saved_change, screen, words_in }
+import ./shops { yogurt_csv, yogurt_json }
 
 const milk_stem = "milk-1-l"
 
@@ -42,5 +43,18 @@ test "whatever fails, an earlier change is kept, and a new one is whole or absen
     if screen(process).contains("Saved for review") or saved_change(2, milk_stem) is not none {
       expect saved_change(2, milk_stem) == document_for(13)
     }
+  })
+}
+
+test "--out makes the folders that are missing, and the screen names the one file" with scenarios {
+  with_files(yogurt_json, yogurt_csv, () => {
+    process = open("product.json sales.csv --out a/b")
+    press(process, "f\rs\r", "Saved for review")
+    file = "a/b/{time.date(Clock.now())}-greek-yogurt-500-g-1.txt"
+    expect screen(process).ends_with("╯ Saved for review: {file}")
+    expect words_in(read_file(file)).contains("Reorder level 24 33 changed")
+
+    paths = main_host().edit_disk(disk => disk.files.keys())
+    expect paths.sorted() == [file, "product.json", "sales.csv"]
   })
 }

@@ -2,6 +2,7 @@
 import server/scenarios { HostProcess }
 import ../keyboard { down, escape, left }
 import ../samples { Sales, steady }
+import ../spacing { dialog_words }
 import ./planner {
   on_files, on_sample, press, recommendation, recommendation_in, saved_change, screen, words_in,
 }
@@ -138,5 +139,36 @@ test "all three warnings are whole in r's dialog, and are saved" with scenarios 
 
     press(process, "\rs\r", "Saved for review")
     expect (recommendation_in(saved_change()) else "").contains(said)
+  })
+}
+
+test "when nothing can come until the second period, r gives the first one's figures"
+    with scenarios {
+  on_sample("{down.repeat(3)}30r", process => {
+    shown = recommendation(process)
+    expect shown.contains("level 72 and target 79 {closest} {missed_early("~220", "~280")} Old ")
+    expect shown.contains("Worst period ~73.3% ~21.4% ")
+  })
+}
+
+test "f's dialog is whole with both of its warnings, and never has r's third" with scenarios {
+  product = yogurt_with("opening_stock", 60, 0, yogurt_with("reorder_level", 24, 60))
+  on_files(product, ran_out_for_seven_weeks(), "{down.repeat(4)}135f", process => {
+    shown = dialog_words(screen(process))
+    expect shown.contains("The closest is 0. {nothing_added(49)} {no_order} Demand served ")
+    expect shown.contains("Missed sales ~623 ") and not shown.contains("first possible delivery")
+    expect shown.starts_with("╭ Find a reorder level") and shown.contains("escape cancel ╰─")
+  })
+}
+
+test "the goal stops at 1%, and r has no warning there" with scenarios {
+  on_sample("f{left.repeat(100)}", process => {
+    found = dialog_words(screen(process))
+    expect found.contains("◂ 1% ▸ of demand The lowest level that does is 0. Demand served ~72.7% ")
+
+    process.type_text("{escape}r")
+    shown = recommendation(process)
+    expect shown.contains("◂ 1% ▸") and shown.contains("level 0 and target 1 {meets} Old ")
+    expect shown.contains("Worst period ~73.3% ~20.6% ") and not has_warning(shown)
   })
 }
