@@ -7,6 +7,12 @@ import ./totals { Totals }
 
 type Step = change(Edit) | search | inquire | raise_goal | use_level | accept | start_saving | close
 
+// Starts a recommendation, and runs all of its slices.
+pub fn ask_for_recommendation(edit state: App) {
+  state.start_inquiry()
+  while state.dialog is :inquiry(_) { state.continue_inquiry() }
+}
+
 // Returns the change that's handed over.
 fn saved(edit state: App) -> Change? {
   var handed: Change? = none
@@ -119,11 +125,6 @@ fn edit_field(edit state: App, field: Field, changes: [Edit]) {
   for change in changes { state.apply(change) }
 }
 
-fn ask(edit state: App) {
-  state.start_inquiry()
-  while state.dialog is :inquiry(_) { state.continue_inquiry() }
-}
-
 fn make_move(edit state: App, move: Move) {
   match move {
     :type_number(:target_stock, tens) => {
@@ -139,7 +140,7 @@ fn make_move(edit state: App, move: Move) {
       state.use_found_level()
     }
     :accept => {
-      ask(edit state)
+      ask_for_recommendation(edit state)
       state.accept_recommendation()
     }
   }
@@ -161,7 +162,7 @@ test "whatever I do, the last period's sales affect neither the trial's limit no
       make_move(edit state, move)
     }
 
-    ask(edit state)
+    ask_for_recommendation(edit state)
     :recommendation(advised) = state.dialog else return none
     some((advised.question.limit, advised.trial?.pair))
   })

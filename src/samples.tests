@@ -155,6 +155,10 @@ pub fn milk_bench() -> Workbench {
   Workbench(product, past)
 }
 
+pub fn milk_selling(sales: [Sales]) -> Workbench {
+  Workbench(milk_bench().product, history_of(sales))
+}
+
 pub fn milk_change(reorder_level: Number, reason: Str) -> Change {
   var bench = milk_bench()
   bench.apply(:set_level(reorder_level))

@@ -1,32 +1,15 @@
-// A Session runs the view with no terminal.
 import extra/tui
+import ./app { ask_for_recommendation }
 import ./inputs { Product }
 import ./keyboard { backspace, down, escape, left, right, up }
 import ./ledger
 import ./ordering { Settings, Weekday }
 import ./replay
-import ./samples { milk_bench }
+import ./samples { milk_bench, milk_selling }
+import ./screen { Screen, screen_after }
 import ./search { Goal }
-import ./spacing { dialog_words, squeezed, squeezed_lines }
+import ./spacing { dialog_words, squeezed }
 import ./warnings
-
-fn pretend_to_store(proposal: Change) -> Text {
-  if proposal.reason == "full" { fail io.error("out", :full) }
-  "level {proposal.after.replay.settings.reorder_level}, {proposal.reason}"
-}
-
-fn render(edit session: ui.Session, edit state: App) -> Text {
-  session
-    .render((edit provider) => with ui.View = edit provider { show(edit state, pretend_to_store) })
-    .text()
-}
-
-// Returns the text on the screen after these keys, with one space between words.
-fn screen_after(keys: Str) -> Text {
-  var state = App(milk_bench()), session = ui.Session.new((80, 24))
-  session.send_keys(keys)
-  squeezed(render(edit session, edit state))
-}
 
 test "at first the new settings are the old ones" {
   screen = screen_after("")
@@ -35,21 +18,16 @@ test "at first the new settings are the old ones" {
   expect screen.contains("Missed sales ~8 ~8 same")
 }
 
-fn screen_for(sales: [samples.Sales], keys: Str = "") -> Text {
-  var state = App(Workbench(milk_bench().product, samples.history_of(sales)))
-  var session = ui.Session.new((80, 24))
-  session.send_keys(keys)
-  squeezed(render(edit session, edit state))
-}
-
 test "days of unknown demand are counted and charted apart from estimated ones" {
-  only_unknown = screen_for([:empty(2), :empty(0)])
+  only_unknown = Screen(milk_selling([:empty(2), :empty(0)])).words()
   expect only_unknown.contains("2 days, 0 estimated, 2 unknown (?)")
   expect only_unknown.contains("Demand served ~100.0% ~100.0% same")
-  expect screen_for([:empty(2), :stocked(5), :empty(1)]).contains("Estimated ? ~ │")
+
+  both = Screen(milk_selling([:empty(2), :stocked(5), :empty(1)])).words()
+  expect both.contains("Estimated ? ~ │")
 
   year = [samples.Sales.empty(0)] + samples.steady(300, 3) + List.filled(64, samples.Sales.empty(0))
-  expect screen_for(year).contains("365 days, 64 estimated, 1 unknown (?)")
+  expect Screen(milk_selling(year)).words().contains("365 days, 64 estimated, 1 unknown (?)")
 }
 
 test "each key replays the history" {
@@ -72,18 +50,16 @@ type Choices = List<u8> where it.size <= 200
 
 test "any keys can be pressed on a screen of any size" (columns: u8, rows: u8, choices: Choices) {
   set_time_limit(120s)
-  var state = App(milk_bench()), session = ui.Session.new((Int(columns), Int(rows)))
-  _ = render(edit session, edit state)
+  var screen = Screen(milk_bench(), size: (Int(columns), Int(rows)))
   for choice in choices {
-    events = session.active_events()
-    session.send_event(events[choice % events.size])
-    _ = render(edit session, edit state)
+    events = screen.session.active_events()
+    screen.session.send_event(events[choice % events.size])
+    screen.draw()
   }
 }
 
 test "the chart scrolls a page at a time, and stops at each end" {
-  long = Workbench(milk_bench().product, samples.history_of(samples.steady(150, 3)))
-  var state = App(long), session = ui.Session.new((80, 24))
+  var screen = Screen(milk_selling(samples.steady(150, 3)))
   for (keys, first) in [
     ("]", 65),
     ("]]", 85),
@@ -92,8 +68,8 @@ test "the chart scrolls a page at a time, and stops at each end" {
     ("\x1b[F", 85),
     ("\x1b[H", 0),
   ] {
-    session.send_keys(keys)
-    expect render(edit session, edit state).contains("│            ╵{samples.date_of(first)}")
+    screen.press(keys)
+    expect screen.text.contains("│            ╵{samples.date_of(first)}")
   }
 }
 
@@ -142,17 +118,17 @@ test "the search says when no level is enough, even if the form's is above the t
 }
 
 test "a long search shows its progress, offers nothing early, and can be canceled" {
-  var state = App(milk_bench()), session = ui.Session.new((80, 24))
-  session.send_keys("\t999999999\t\t30f\r")
-  first = render(edit session, edit state)
+  var screen = Screen(milk_bench(), "\t999999999\t\t30f\r")
+  first = copy screen.text
   expect first.contains("of 1000000000 levels")
 
-  session.advance(1ms)
-  expect render(edit session, edit state) != first
+  screen.session.advance(1ms)
+  screen.draw()
+  expect screen.text != first
 
-  session.send_keys(escape)
-  expect not render(edit session, edit state).contains("levels")
-  expect state.bench.form.reorder_level == 4
+  screen.press(escape)
+  expect not screen.text.contains("levels")
+  expect screen.state.bench.form.reorder_level == 4
 }
 
 test "the key help names every key, and is whole at 80 columns" {
@@ -165,32 +141,32 @@ test "with a case of 0, neither search opens" {
 }
 
 test "a long search for a pair shows its progress, offers nothing early, and can be canceled" {
-  var state = App(milk_bench()), session = ui.Session.new((80, 24))
-  session.send_keys("\t999999999r\r")
-  first = render(edit session, edit state)
+  var screen = Screen(milk_bench(), "\t999999999r\r")
+  first = copy screen.text
   expect first.contains("of 500000000500000000 pairs") and not first.contains("use it")
 
-  session.advance(1ms)
-  expect render(edit session, edit state) != first
+  screen.session.advance(1ms)
+  screen.draw()
+  expect screen.text != first
 
-  session.send_keys(right)
-  expect render(edit session, edit state).contains("◂ 96% ▸ of demand in every period")
+  screen.press(right)
+  expect screen.text.contains("◂ 96% ▸ of demand in every period")
 
-  session.send_keys(escape)
-  expect not render(edit session, edit state).contains("pairs")
-  expect state.bench.form.reorder_level == 4 and state.bench.form.target_stock == 999_999_999
+  screen.press(escape)
+  expect not screen.text.contains("pairs")
+  expect screen.state.bench.form.reorder_level == 4
+    and screen.state.bench.form.target_stock == 999_999_999
 }
 
 test "the recommendation is whole at 80 by 24, even with huge figures" {
   sales = samples.steady(3, 999_999_999) + List.filled(3000, samples.Sales.empty(1))
-  var state = App(Workbench(milk_bench().product, samples.history_of(sales)))
-  state.start_inquiry()
-  while state.dialog is :inquiry(_) { state.continue_inquiry() }
-  var session = ui.Session.new((80, 24))
-  screen = squeezed(render(edit session, edit state))
-  expect screen.contains("Recommend a level and a target") and screen.contains("escape cancel")
-  expect screen.contains("This is the closest.") and screen.contains("fell short of the goal.")
-  expect screen.contains("│ Missed sales ~3002999966121 ~30029999")
+  var screen = Screen(milk_selling(sales))
+  ask_for_recommendation(edit screen.state)
+  screen.draw()
+  shown = screen.words()
+  expect shown.contains("Recommend a level and a target") and shown.contains("escape cancel")
+  expect shown.contains("This is the closest.") and shown.contains("fell short of the goal.")
+  expect shown.contains("│ Missed sales ~3002999966121 ~30029999")
 }
 
 test "the recommendation is whole with the widest warnings, alone or together" {
@@ -200,16 +176,14 @@ test "the recommendation is whole with the widest warnings, alone or together" {
     (samples.steady(28, 1), "", 1),
     (List.filled(1008, samples.Sales.empty(999_999_999)), "135", 3),
   )
-  var state = App(Workbench(milk_bench().product, samples.history_of(busy + later)))
-  var session = ui.Session.new((80, 24))
-  session.send_keys("\t\t\t55\t{days_off}r")
-  screen = dialog_words(render(edit session, edit state))
+  screen = Screen(milk_selling(busy + later), "\t\t\t55\t{days_off}r")
+  shown = dialog_words(screen.text)
 
-  :recommendation(advised) = state.dialog else panic("the search is short")
+  :recommendation(advised) = screen.state.dialog else panic("the search is short")
   sentences = warnings.of_recommendation(advised)
   expect sentences.size == count
-  for sentence in sentences { expect screen.contains(sentence.replace("\n", " ")) }
-  expect screen.starts_with("╭ Recommend a level") and screen.contains("escape cancel ╰─")
+  for sentence in sentences { expect shown.contains(sentence.replace("\n", " ")) }
+  expect shown.starts_with("╭ Recommend a level") and shown.contains("escape cancel ╰─")
 }
 
 test "s saves the form's settings with a reason, in which letters aren't commands" {
@@ -228,62 +202,55 @@ test "a save that fails says so, and keeps the reason" {
   expect screen_after("14sfull\rs!\r").ends_with("Saved for review: level 14, full!")
 }
 
-fn has_quit_after(keys: Str) -> Bool {
-  var state = App(milk_bench()), session = ui.Session.new((80, 24))
-  session.send_keys(keys)
-  _ = render(edit session, edit state)
-  session.has_quit()
-}
-
 test "q quits at once if nothing would be lost" {
-  expect has_quit_after(each("q", "+-q", "14s\rq"))
+  expect Screen(milk_bench(), each("q", "+-q", "14s\rq")).session.has_quit()
 }
 
 test "otherwise it asks first" {
   keys = each("14q", "21q", "14s\r+q", "14sfull\rq")
-  expect not has_quit_after(keys) and not has_quit_after("{keys}ny")
-  expect has_quit_after("{keys}y")
+  (answer, quits) = each(("", false), ("ny", false), ("y", true))
+  expect Screen(milk_bench(), keys + answer).session.has_quit() == quits
 }
 
 test "a save that's canceled doesn't count as one" {
-  var state = App(milk_bench()), session = ui.Session.new((80, 24))
-  session.send_keys("14s{escape}q", uses_alt: false)
-  expect render(edit session, edit state).contains("Quit without saving")
+  var screen = Screen(milk_bench())
+  screen.session.send_keys("14s{escape}q", uses_alt: false)
+  screen.draw()
+  expect screen.text.contains("Quit without saving")
 }
 
 test "a pasted reason can't put extra lines or escape codes in the document" {
-  var state = App(milk_bench()), session = ui.Session.new((80, 24))
-  session.send_keys("14s")
-  session.send_event(:paste("late\nvan\x1b[2J"))
-  _ = render(edit session, edit state)
-  document = samples.milk_change(14, state.reason).document()
+  var screen = Screen(milk_bench(), "14s")
+  screen.session.send_event(:paste("late\nvan\x1b[2J"))
+  screen.draw()
+  document = samples.milk_change(14, screen.state.reason).document()
   expect document.contains("Reason: late van") and not document.contains("\x1b")
 }
 
 test "a figure that's too wide keeps its mark, and shows that it's cut" {
   sales = samples.steady(3, 999_999_999) + List.filled(300, samples.Sales.empty(1))
-  expect screen_for(sales, "\t999999999").contains("~3029999965… ~173999999… -~128999996…")
+  shown = Screen(milk_selling(sales), "\t999999999").words()
+  expect shown.contains("~3029999965… ~173999999… -~128999996…")
 }
 
 test "the screen shows each figure under its own settings" (shop: samples.Shop, level: u8) {
-  past = samples.history_of(shop.sales().first_items(20) + [samples.Sales.stocked(3)])
-  var state = App(Workbench(milk_bench().product, past)), session = ui.Session.new((100, 40))
-  session.send_keys("{level % 21}v")
-  screen = squeezed(render(edit session, edit state))
+  sales = shop.sales().first_items(20) + [samples.Sales.stocked(3)]
+  screen = Screen(milk_selling(sales), "{level % 21}v", size: (100, 40))
+  (shown, bench) = (screen.words(), screen.state.bench)
 
-  before = state.bench.before
-  after = state.bench.after else panic("the level is within the target")
+  before = bench.before
+  after = bench.after else panic("the level is within the target")
   for measure in Measure.all {
     figures = "{measure.figure(before.totals)} {measure.figure(after.totals)}"
     change = measure.change(before.totals, after.totals)
-    expect screen.contains("│ {measure.title.trim()} {figures} {change} │")
+    expect shown.contains("│ {measure.title.trim()} {figures} {change} │")
   }
 
-  expect screen.contains("Sold Est. Order In Miss Spoil Left Order In Miss Spoil Left │")
-  for i, day in past.days {
+  expect shown.contains("Sold Est. Order In Miss Spoil Left Order In Miss Spoil Left │")
+  for i, day in bench.past.days {
     demand = "{day.date}"[5..] + " {day.sold} {ledger.estimate_cell(day)}"
     stock = "{day_cells(before.replay.entries[i])} {day_cells(after.replay.entries[i])}"
-    expect screen.contains("{demand.trim()} {stock} │")
+    expect shown.contains("{demand.trim()} {stock} │")
   }
 }
 
@@ -296,10 +263,9 @@ fn day_cells(entry: replay.Entry) -> Text {
 fn day_panel(target: Number, sales: [samples.Sales]) -> (Workbench, Text) {
   settings = Settings { ..samples.daily_settings(), reorder_level: target, target_stock: target }
   product = Product { ..milk_bench().product, opening_stock: target, settings }
-  var state = App(Workbench(product, samples.history_of(sales))), session = ui.Session.new((80, 24))
-  session.send_keys("v")
-  (_, panel) = render(edit session, edit state).cut_text("Day by day")
-  (state.bench, squeezed(panel else ""))
+  screen = Screen(Workbench(product, samples.history_of(sales)), "v")
+  (_, panel) = screen.text.cut_text("Day by day")
+  (screen.state.bench, squeezed(panel else ""))
 }
 
 test "a shop that sells a thousand a day can read what it had left" {
@@ -364,41 +330,35 @@ test "each key works however the terminal spells it" {
 }
 
 // Presses keys, and checks each digit and Backspace against the number that was shown.
-type Typist { state: App, session: ui.Session, last_typed_in: Field? = none }
+type Typist { screen: Screen, last_typed_in: Field? = none }
 
 // A small screen is quicker to draw.
-fn Typist.new() -> Typist {
-  var typist = Typist { state: App(milk_bench()), session: ui.Session.new((40, 14)) }
-  typist.redraw()
-  typist
-}
-
-fn Typist.redraw(edit self) { _ = render(edit @session, edit @state) }
+fn Typist.new() -> Typist { Typist { screen: Screen(milk_bench(), size: (40, 14)) } }
 
 // The keys that the screen listens for.
 fn Typist.shortcuts(self) -> List<tui.Event> {
-  @session.active_events().filter(event => event is :key(_, _))
+  @screen.session.active_events().filter(event => event is :key(_, _))
 }
 
 fn Typist.type_digit(edit self, digit: Digit) { @press(:key(:char(Char(u8('0' + digit))), :plain)) }
 
 fn Typist.press(edit self, event: tui.Event) {
-  before = copy @state.bench.form
-  field = if @state.dialog is :closed { some(before.selected) } else { none }
+  before = copy @screen.state.bench.form
+  field = if @screen.state.dialog is :closed { some(before.selected) } else { none }
   digit = if event is :key(:char(char), :plain) { char.to_digit(10) } else { none }
   erases = event is :key(:backspace, :plain) | :key(:char('h'), :ctrl)
   goes_on = @last_typed_in == field
 
-  @session.send_event(event)
-  @redraw()
-  if @session.has_quit() { return }
+  @screen.session.send_event(event)
+  @screen.draw()
+  if @screen.session.has_quit() { return }
 
   @last_typed_in = none
   if digit is none and not erases { return }
 
   @last_typed_in = field
   for other in Field.all.filter(other => other != field) {
-    expect @state.bench.form.value(other) == before.value(other)
+    expect @screen.state.bench.form.value(other) == before.value(other)
   }
 
   if field is some(number) and number is not :ordering_days {
@@ -410,7 +370,7 @@ fn Typist.press(edit self, event: tui.Event) {
       some(next) => "{shown}{next}"
     }
 
-    expect @state.bench.form.value(number).to_int() == typed.to_int()
+    expect @screen.state.bench.form.value(number).to_int() == typed.to_int()
   }
 }
 
@@ -418,7 +378,7 @@ test "a number is typed rightly around each shortcut, and each key of a dialog t
   var typist = Typist()
   typist.type_digit(1)
   typist.press(typist.shortcuts()[each(0..typist.shortcuts().size)])
-  if typist.state.dialog is not :closed {
+  if typist.screen.state.dialog is not :closed {
     typist.type_digit(3)
     typist.press(typist.shortcuts()[each(0..typist.shortcuts().size)])
   }
@@ -452,34 +412,32 @@ test "a digit adds to a number just when the key before it was typed in that num
       :key(key, mods) => typist.press(:key(key, mods))
       :unnamed_key => typist.press(:unknown(copy "\x1b[E".bytes))
       :paste => typist.press(:paste("7"))
-      :wait => typist.session.advance(1h)
-      :resize(is_larger) => typist.session.resize(if is_larger { (50, 16) } else { (40, 14) })
+      :wait => typist.screen.session.advance(1h)
+      :resize(is_larger) =>
+        typist.screen.session.resize(if is_larger { (50, 16) } else { (40, 14) })
     }
 
-    typist.redraw()
-    if typist.session.has_quit() { return }
+    typist.screen.draw()
+    if typist.screen.session.has_quit() { return }
   }
 }
 
-fn lines_with_minimum(minimum_order: Number, keys: Str) -> List<Text> {
+fn milk_with_minimum(minimum_order: Number) -> Workbench {
   milk = milk_bench()
-  var state = App(Workbench(Product { ..milk.product, minimum_order }, milk.past))
-  var session = ui.Session.new((80, 24))
-  session.send_keys(keys)
-  squeezed_lines(render(edit session, edit state))
+  Workbench(Product { ..milk.product, minimum_order }, milk.past)
 }
 
 test "the minimum takes a blank line of the form, and nothing else moves" {
   // A minimum of one case changes no order.
   keys = each("", "21", "\t\t0", "v", "s", down.repeat(4))
-  var lines = lines_with_minimum(6, keys)
+  var lines = Screen(milk_with_minimum(6), keys).lines()
   expect lines[7].starts_with("│ Minimum order 6 6 ││")
   lines[7] = lines[7].replace("Minimum order 6 6 ", "")
-  expect lines == lines_with_minimum(0, keys)
+  expect lines == Screen(milk_with_minimum(0), keys).lines()
 }
 
 test "the largest minimum is whole, even above a problem" {
-  lines = lines_with_minimum(999_999_999, "21")
+  lines = Screen(milk_with_minimum(999_999_999), "21").lines()
   expect lines[7].starts_with("│ Minimum order 999999999 999999999 ││")
   expect lines[8].starts_with("│ The reorder level is above the ││")
   expect lines[9].starts_with("│ target stock. ││")
@@ -498,30 +456,28 @@ fn words_of(
   days: Size,
   goal: Goal,
 ) -> (Text, replay.Replay) {
-  var state = App(Workbench(shop.product(), samples.history_of(shop.sales_over(days))))
-  var session = ui.Session.new((80, 24))
+  bench = Workbench(shop.product(), samples.history_of(shop.sales_over(days)))
   switched = Weekday.all.filter(day => shop.days_off.has(day) != other.days_off.has(day))
   switches = switched.map(day => "{Int(day) + 1}").join("")
-  session.send_keys("\t\t\t{other.delivery_delay.pow(2) / 3}\t{switches}")
-  _ = render(edit session, edit state)
+  var screen = Screen(bench, "\t\t\t{other.delivery_delay.pow(2) / 3}\t{switches}")
 
-  state.change_goal(goal - state.goal)
-  if offer is :recommended | :saved_recommendation { state.start_inquiry() }
-  if offer is :saved { state.close_dialog() }
-  while state.dialog is :inquiry(_) { state.continue_inquiry() }
-  var text = dialog_words(render(edit session, edit state))
+  screen.state.change_goal(goal - screen.state.goal)
+  if offer is :recommended | :saved_recommendation { ask_for_recommendation(edit screen.state) }
+  if offer is :saved { screen.state.close_dialog() }
+  screen.draw()
+  var text = dialog_words(screen.text)
 
-  state.use_found_level()
-  state.accept_recommendation()
+  screen.state.use_found_level()
+  screen.state.accept_recommendation()
   if offer is :saved | :saved_recommendation {
-    state.save(samples.date_of(0), proposal => {
+    screen.state.save(samples.date_of(0), proposal => {
       (results, rest) = proposal.document().cut_text("\nRecommendation\n")
       text = if offer is :saved { results } else { rest else "" }
       "file"
     })
   }
 
-  after = state.bench.after else panic("what's offered is valid")
+  after = screen.state.bench.after else panic("what's offered is valid")
   (squeezed(text), after.replay)
 }
 
@@ -610,15 +566,13 @@ test "behind any dialog, on any screen, each figure is whole or isn't shown" (
 ) {
   set_time_limit(120s)
   (key, title) = each(("f", "Find"), ("r", "Recommend"), ("s", "Save"), ("q", "Quit"))
-  past = samples.history_of(shop.sales_over(30) + [samples.Sales.stocked(sold), :empty(0)])
+  bench = milk_selling(shop.sales_over(30) + [samples.Sales.stocked(sold), :empty(0)])
   columns = 80 + wider % 64
-  var state = App(Workbench(milk_bench().product, past))
-  var session = ui.Session.new((columns, 24 + taller))
-  session.send_keys(if shows_days { "14v" } else { "14" })
-  uncovered = render(edit session, edit state)
+  var screen = Screen(bench, if shows_days { "14v" } else { "14" }, size: (columns, 24 + taller))
+  uncovered = copy screen.text
 
-  session.send_keys(key)
-  around = around_dialog(render(edit session, edit state), columns, title)
+  screen.press(key)
+  around = around_dialog(screen.text, columns, title)
   for row, cells in cells_of(uncovered, columns) {
     var first = 0
     for end in 0..=columns {
@@ -629,6 +583,6 @@ test "behind any dialog, on any screen, each figure is whole or isn't shown" (
     }
   }
 
-  session.send_keys(escape)
-  expect render(edit session, edit state) == uncovered
+  screen.press(escape)
+  expect screen.text == uncovered
 }
