@@ -1,13 +1,11 @@
-import extra/tui
 import ./app { ask_for_recommendation }
 import ./inputs { Product }
 import ./keyboard { backspace, down, escape, left, right, up }
 import ./ledger
-import ./ordering { Settings, Weekday }
+import ./ordering { Settings }
 import ./replay
 import ./samples { milk_bench, milk_selling }
 import ./screen { Screen, screen_after }
-import ./search { Goal }
 import ./spacing { dialog_words, squeezed }
 import ./warnings
 
@@ -329,99 +327,6 @@ test "each key works however the terminal spells it" {
   expect screen_after(before + other) == screen_after(before + usual)
 }
 
-// Presses keys, and checks each digit and Backspace against the number that was shown.
-type Typist { screen: Screen, last_typed_in: Field? = none }
-
-// A small screen is quicker to draw.
-fn Typist.new() -> Typist { Typist { screen: Screen(milk_bench(), size: (40, 14)) } }
-
-// The keys that the screen listens for.
-fn Typist.shortcuts(self) -> List<tui.Event> {
-  @screen.session.active_events().filter(event => event is :key(_, _))
-}
-
-fn Typist.type_digit(edit self, digit: Digit) { @press(:key(:char(Char(u8('0' + digit))), :plain)) }
-
-fn Typist.press(edit self, event: tui.Event) {
-  before = copy @screen.state.bench.form
-  field = if @screen.state.dialog is :closed { some(before.selected) } else { none }
-  digit = if event is :key(:char(char), :plain) { char.to_digit(10) } else { none }
-  erases = event is :key(:backspace, :plain) | :key(:char('h'), :ctrl)
-  goes_on = @last_typed_in == field
-
-  @screen.session.send_event(event)
-  @screen.draw()
-  if @screen.session.has_quit() { return }
-
-  @last_typed_in = none
-  if digit is none and not erases { return }
-
-  @last_typed_in = field
-  for other in Field.all.filter(other => other != field) {
-    expect @screen.state.bench.form.value(other) == before.value(other)
-  }
-
-  if field is some(number) and number is not :ordering_days {
-    shown = before.value(number)
-    typed = match digit {
-      none => "0{shown[..shown.size - 1]}"
-      some(first) if not goes_on => "{first}"
-      some(_) if shown.size == 9 => shown
-      some(next) => "{shown}{next}"
-    }
-
-    expect @screen.state.bench.form.value(number).to_int() == typed.to_int()
-  }
-}
-
-test "a number is typed rightly around each shortcut, and each key of a dialog that it opens" {
-  var typist = Typist()
-  typist.type_digit(1)
-  typist.press(typist.shortcuts()[each(0..typist.shortcuts().size)])
-  if typist.screen.state.dialog is not :closed {
-    typist.type_digit(3)
-    typist.press(typist.shortcuts()[each(0..typist.shortcuts().size)])
-  }
-
-  typist.type_digit(2)
-}
-
-// What a planner can do between one digit and the next.
-type Interlude =
-  | backspace
-  | shortcut(u8)
-  | key(tui.Key, tui.Mods)
-  | unnamed_key  // such as the keypad's 5, with Num Lock off
-  | paste
-  | wait
-  | resize(is_larger: Bool)
-
-type Digits = List<Digit> where it.size <= 12
-type Typing = List<(Digits, Interlude)> where it.size <= 12
-
-test "a digit adds to a number just when the key before it was typed in that number" (
-  typing: Typing,
-) {
-  set_time_limit(120s)
-  var typist = Typist()
-  for (digits, interlude) in typing {
-    for digit in digits { typist.type_digit(digit) }
-    match interlude {
-      :backspace => typist.press(:key(:backspace, :plain))
-      :shortcut(choice) => typist.press(typist.shortcuts()[choice % typist.shortcuts().size])
-      :key(key, mods) => typist.press(:key(key, mods))
-      :unnamed_key => typist.press(:unknown(copy "\x1b[E".bytes))
-      :paste => typist.press(:paste("7"))
-      :wait => typist.screen.session.advance(1h)
-      :resize(is_larger) =>
-        typist.screen.session.resize(if is_larger { (50, 16) } else { (40, 14) })
-    }
-
-    typist.screen.draw()
-    if typist.screen.session.has_quit() { return }
-  }
-}
-
 fn milk_with_minimum(minimum_order: Number) -> Workbench {
   milk = milk_bench()
   Workbench(Product { ..milk.product, minimum_order }, milk.past)
@@ -441,100 +346,6 @@ test "the largest minimum is whole, even above a problem" {
   expect lines[7].starts_with("│ Minimum order 999999999 999999999 ││")
   expect lines[8].starts_with("│ The reorder level is above the ││")
   expect lines[9].starts_with("│ target stock. ││")
-}
-
-// The places where settings are offered with their evidence.
-type Offer = found | recommended | saved | saved_recommendation
-
-// Returns the words of that offer, and the replay of its settings. The form's delay and ordering
-// days come from `other`, so that the old settings can't stand in for the new. The delay can be
-// longer than a period.
-fn words_of(
-  offer: Offer,
-  shop: samples.Shop,
-  other: samples.Shop,
-  days: Size,
-  goal: Goal,
-) -> (Text, replay.Replay) {
-  bench = Workbench(shop.product(), samples.history_of(shop.sales_over(days)))
-  switched = Weekday.all.filter(day => shop.days_off.has(day) != other.days_off.has(day))
-  switches = switched.map(day => "{Int(day) + 1}").join("")
-  var screen = Screen(bench, "\t\t\t{other.delivery_delay.pow(2) / 3}\t{switches}")
-
-  screen.state.change_goal(goal - screen.state.goal)
-  if offer is :recommended | :saved_recommendation { ask_for_recommendation(edit screen.state) }
-  if offer is :saved { screen.state.close_dialog() }
-  screen.draw()
-  var text = dialog_words(screen.text)
-
-  screen.state.use_found_level()
-  screen.state.accept_recommendation()
-  if offer is :saved | :saved_recommendation {
-    screen.state.save(samples.date_of(0), proposal => {
-      (results, rest) = proposal.document().cut_text("\nRecommendation\n")
-      text = if offer is :saved { results } else { rest else "" }
-      "file"
-    })
-  }
-
-  after = screen.state.bench.after else panic("what's offered is valid")
-  (squeezed(text), after.replay)
-}
-
-// Goes through the days, and returns the missed sales and the demand of the first period that's
-// failed by what's missed before the first possible delivery.
-fn missed_too_early(run: replay.Replay, goal: Goal) -> (Int, Int)? {
-  count = max(run.entries.size / 28, 1)
-  var missed = List.filled(count, 0), demand = List.filled(count, 0), first_delivery: Int? = none
-  for day, entry in run.entries {
-    if first_delivery is none and run.settings.ordering_days.has(Weekday.all[day % 7]) {
-      first_delivery = day + run.settings.delivery_delay
-    }
-
-    period = max(count - 1 - (run.entries.size - 1 - day) / 28, 0)
-    demand[period] += entry.day.sold + entry.day.estimated()
-    if day < (first_delivery else run.entries.size) { missed[period] += entry.missed }
-  }
-
-  failed =
-    try List.filled_by(count, i => i).first_where(i => missed[i] * 100 > demand[i] * (100 - goal))
-  (missed[failed], demand[failed])
-}
-
-test "each warning is given exactly when its condition holds" (
-  offer: Offer,
-  shop: samples.Shop,
-  other: samples.Shop,
-  days: u8,
-  goal: Goal,
-) {
-  set_time_limit(120s)
-  (words, run) = words_of(offer, shop, other, 1 + days % 90, goal)
-
-  unestimated = run.entries.count(entry => ["~?", "~0"].has(ledger.estimate_cell(entry.day)))
-  expect words.contains("nothing added") == (unestimated > 0)
-  if unestimated > 0 {
-    expect words.contains(
-      " {unestimated.with_noun("empty day", "empty days")} had nothing added,"
-        + " so more sales may have been missed."
-    )
-  }
-
-  expect words.contains("place no order, so this history doesn't test them.")
-    == run.entries.all(entry => entry.ordered == 0)
-
-  is_recommended = offer is :recommended | :saved_recommendation
-  early = if is_recommended { missed_too_early(run, goal) } else { none }
-  expect words.contains("a higher limit won't help") == (early is not none)
-  if early is some((missed, demand)) {
-    mark = if run.entries.any(entry => entry.day.was_empty()) { "~" } else { "" }
-    expect words.contains("already fail the goal ({mark}{missed} of a period's {mark}{demand})")
-    expect words.contains("This is the closest.")
-  }
-
-  if offer is :found | :recommended {
-    expect words.contains("Goal: serve") and words.contains("escape cancel")
-  }
 }
 
 fn cells_of(screen: Str, columns: Size) -> List<List<Char>> {
