@@ -3,10 +3,11 @@ import io
 import time
 import ./change { Change }
 import ./form { Edit, Form }
+import ./goal { Goal }
 import ./ordering { Settings }
 import ./pair_search
 import ./recommendation { Inquiry, Recommendation }
-import ./search { Goal, Question, Search }
+import ./search { Question, Search }
 import ./workbench { Workbench, is_outcome_of }
 
 // A search replays about this many days between one frame and the next.

@@ -1,9 +1,9 @@
 // Finds a period that no level or target could save, since too many of its sales are missed before
 // anything can be delivered.
+import ./goal { Goal }
 import ./ordering { weekday_of }
 import ./periods { Period, periods_of }
 import ./replay { Entry, Replay }
-import ./search { Goal }
 
 spec fn can_order(run: Replay, day: Int) -> Bool {
   run.settings.ordering_days.has(weekday_of(run.entries[day].day.date))

@@ -2,11 +2,11 @@
 //
 // Every pair is tried, since a higher level or target can do worse as well as better. The search
 // runs in slices, so that the screen stays alive.
+import ./goal { Goal }
 import ./history { History }
 import ./ordering { Number, Settings }
 import ./periods { periods_of }
 import ./replay { Replay, Shelf }
-import ./search { Goal }
 
 pub data Pair { level: Number, target: Number } where level <= target
 

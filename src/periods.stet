@@ -1,7 +1,7 @@
 // Splits a replay into periods, so that a good month can't hide a bad one.
 import time { Date }
+import ./goal { Goal }
 import ./replay { Entry }
-import ./search { Goal }
 import ./totals { share_tenths }
 
 pub const period_days = 28

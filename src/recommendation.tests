@@ -1,6 +1,6 @@
+import ./goal { Goal }
 import ./ordering { Settings }
 import ./samples { Few, Sales, Shop, date_of, history_of, recommend, steady, tea_advice }
-import ./search { Goal }
 
 test "the trial shows that advice from a quiet past would have failed" {
   advised = tea_advice(steady(32, 5) + steady(28, 10), 90)

@@ -1,13 +1,13 @@
 // Values that several modules' tests start from.
 import time { Date }
 import ./change { Change }
+import ./goal { Goal }
 import ./history { History }
 import ./inputs { Product }
 import ./ordering { Number, Positive, Settings, Weekday }
 import ./pair_search { Question }
 import ./recommendation { Inquiry, Recommendation }
 import ./replay { Replay, Shelf }
-import ./search { Goal }
 import ./workbench { Workbench }
 
 // One day's sales, on a shelf that stayed stocked or went empty.

@@ -3,13 +3,11 @@
 // Every level is tried, from 0 up. Bisecting would be wrong, since a higher level can miss more: it
 // moves every later order, and leaves older stock to spoil. The search runs in slices, so that the
 // screen stays alive.
+import ./goal { Goal }
 import ./history { History }
 import ./ordering { Number, Settings }
 import ./replay { Replay, Shelf }
 import ./totals { Totals }
-
-// The percentage of demand to serve.
-pub type Goal = Int where 1 <= it <= 100
 
 // The search ignores the reorder level in these settings, and keeps the rest.
 pub data Question { shelf: Shelf, settings: Settings, past: Frozen<History>, goal: Goal }

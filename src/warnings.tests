@@ -1,11 +1,11 @@
 // Compares the warnings, wherever they are given, with a plain model of when each is due.
 import ./app { ask_for_recommendation }
+import ./goal { Goal }
 import ./ledger
 import ./ordering { Weekday }
 import ./replay { Replay }
 import ./samples { Shop, date_of, history_of }
 import ./screen { Screen }
-import ./search { Goal }
 import ./spacing { dialog_words, squeezed }
 import ./workbench { Workbench }
 
