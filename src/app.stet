@@ -4,21 +4,21 @@ import time
 import ./change { Change }
 import ./form { Edit, Form }
 import ./goal { Goal }
+import ./level_search { LevelQuestion, LevelSearch }
 import ./ordering { Settings }
-import ./pair_search
+import ./pair_search { PairQuestion }
 import ./recommendation { Inquiry, Recommendation }
-import ./search { Question, Search }
 import ./workbench { Workbench, is_outcome_of }
 
-// A search replays about this many days between one frame and the next.
-const days_per_slice = 200_000
+// A search for a level replays about this many days between one frame and the next.
+const days_per_level_search_slice = 200_000
 
 // This is enough to recommend at once for a few months and a limit of about 100.
 const days_per_inquiry_slice = 500_000
 
 pub type Dialog =
   | closed
-  | search(Search)
+  | level_search(LevelSearch)
   | inquiry(Inquiry)  // It becomes a recommendation when it's done.
   | recommendation(Frozen<Recommendation>)
   | save
@@ -37,8 +37,8 @@ pub type App {
   last_saved: Settings? = none,
   last_accepted: Frozen<Recommendation>? = none,
 }
-  // A search that's on the screen is always about the form as it stands.
-  claim if @dialog is :search(running) {
+  // A search for a level that's on the screen is always about the form as it stands.
+  claim if @dialog is :level_search(running) {
     running.question.shelf == @bench.product.shelf()
       and identical(running.question.past, @bench.past)
       and @bench.form.holds_all_but_level(running.question.settings)
@@ -73,7 +73,7 @@ pub type App {
     @bench.form.settings() is some(settings) and settings != @bench.product.settings
   }
 
-spec fn is_asked_of(question: pair_search.Question, bench: Workbench, goal: Goal) -> Bool {
+spec fn is_asked_of(question: PairQuestion, bench: Workbench, goal: Goal) -> Bool {
   question.shelf == bench.product.shelf()
     and identical(question.past, bench.past)
     and bench.form.holds_all_but_pair(question.settings)
@@ -120,25 +120,32 @@ pub fn App.scroll(edit self, days: Int, page: Size) {
   @first_day = (first + days).clamp(0, max(@bench.past.days.size - page, 0))
 }
 
-// A search replaces the reorder level, so one that's above the target doesn't stand in its way.
-fn App.settings_to_search(self) -> Settings? {
+// The settings that both `f` and `r` start from. `f` replaces the level, and `r` replaces the level
+// and the target, so a level that's above the target stands in the way of neither.
+fn App.settings_at_level_zero(self) -> Settings? {
   var any_level = copy @bench.form
   any_level.apply(:set_level(0))
   any_level.settings()
 }
 
-pub fn App.start_search(edit self) {
+pub fn App.start_level_search(edit self) {
   claim identical(@bench, old @bench)
-  claim @bench.form.case_size == 0 or @dialog is :search(_)
+  claim @bench.form.case_size == 0 or @dialog is :level_search(_)
 
-  settings = @settings_to_search() else return
-  question = Question { shelf: @bench.product.shelf(), settings, past: @bench.past, goal: @goal }
-  @dialog = :search(Search(question))
-  @continue_search()
+  settings = @settings_at_level_zero() else return
+  question = LevelQuestion {
+    shelf: @bench.product.shelf(),
+    settings,
+    past: @bench.past,
+    goal: @goal,
+  }
+
+  @dialog = :level_search(LevelSearch(question))
+  @continue_level_search()
 }
 
-pub fn App.continue_search(edit self) {
-  if edit @dialog is :search(running) { running.advance(days_per_slice) }
+pub fn App.continue_level_search(edit self) {
+  if edit @dialog is :level_search(running) { running.advance(days_per_level_search_slice) }
 }
 
 pub fn App.change_goal(edit self, step: Int) {
@@ -146,25 +153,25 @@ pub fn App.change_goal(edit self, step: Int) {
   is_recommending = @dialog is :inquiry(_) | :recommendation(_)
   @dialog = :closed
   @goal = goal
-  if is_recommending { @start_inquiry() } else { @start_search() }
+  if is_recommending { @start_inquiry() } else { @start_level_search() }
 }
 
 pub fn App.use_found_level(edit self) {
   // The form then has the very settings whose results the search showed.
-  claim if old @dialog is :search(found) and found.is_done() {
+  claim if old @dialog is :level_search(found) and found.is_done() {
     @bench.form.reorder_level == found.best_level
       and @bench.form.holds_all_but_level(found.question.settings)
   }
 
-  if @dialog is :search(found) and found.is_done() { @apply(:set_level(found.best_level)) }
+  if @dialog is :level_search(found) and found.is_done() { @apply(:set_level(found.best_level)) }
 }
 
 pub fn App.start_inquiry(edit self) {
   claim identical(@bench, old @bench)
   claim @bench.form.case_size == 0 or @dialog is :inquiry(_) | :recommendation(_)
 
-  settings = @settings_to_search() else return
-  @dialog = :inquiry(Inquiry(pair_search.Question {
+  settings = @settings_at_level_zero() else return
+  @dialog = :inquiry(Inquiry(PairQuestion {
     shelf: @bench.product.shelf(),
     settings,
     past: @bench.past,

@@ -5,7 +5,15 @@ import ./replay { Replay }
 import ./samples { Few, Shop, date_of, history_of, milk_bench }
 import ./totals { Totals }
 
-type Step = change(Edit) | search | inquire | raise_goal | use_level | accept | start_saving | close
+type Step =
+  | change(Edit)
+  | find_level
+  | inquire
+  | raise_goal
+  | use_level
+  | accept
+  | start_saving
+  | close
 
 // Starts a recommendation, and runs all of its slices.
 pub fn ask_for_recommendation(edit state: App) {
@@ -37,7 +45,7 @@ test "whatever came before, a saved change has the results of the form's setting
   for step in steps + ending + [:start_saving] {
     match step {
       :change(change) => state.apply(change)
-      :search => state.start_search()
+      :find_level => state.start_level_search()
       :inquire => state.start_inquiry()
       :accept => state.accept_recommendation()
       :raise_goal => state.change_goal(1)
@@ -61,7 +69,7 @@ test "whatever came before, a saved change has the results of the form's setting
 
 test "a level that was found for other settings isn't used" {
   var state = App(milk_bench())
-  state.start_search()
+  state.start_level_search()
   state.apply(:increase)
   state.use_found_level()
   expect state.bench.form.reorder_level == 5
@@ -136,7 +144,7 @@ fn make_move(edit state: App, move: Move) {
     :erase(field) => edit_field(edit state, field, [:erase])
     :lower_goal(step) => state.change_goal(-step)
     :use_level => {
-      state.start_search()
+      state.start_level_search()
       state.use_found_level()
     }
     :accept => {

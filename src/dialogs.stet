@@ -6,9 +6,9 @@ import ./advice { Row }
 import ./app { App }
 import ./change { Change }
 import ./comparison { Measure }
-import ./pair_search { PairSearch, Question }
+import ./level_search { LevelSearch }
+import ./pair_search { PairSearch, PairQuestion }
 import ./recommendation { Recommendation, Results }
-import ./search { Search }
 import ./styles
 import ./totals { share_tenths }
 import ./warnings
@@ -16,17 +16,17 @@ import ./warnings
 const width: ui.Length = :fixed(60)
 const wide: ui.Length = :fixed(76)
 
-pub fn search_dialog(edit app: App, running: Search) {
+pub fn level_search_dialog(edit app: App, running: LevelSearch) {
   ui.dialog("search", "Find a reorder level", width: width, gap: 1, () => {
     ui.label("Goal: serve at least ◂ {running.question.goal}% ▸ of demand")
     if running.is_done() {
-      search_result(running)
+      level_search_result(running)
       if ui.is_pressed(:enter, help: "use it") { app.use_found_level() }
     } else {
       levels = running.question.settings.target_stock + 1
       ui.label("Tried {running.levels_tried} of {levels} levels")
       ui.progress_bar(running.levels_tried, levels)
-      if ui.every("slice", 1ms) { app.continue_search() }
+      if ui.every("slice", 1ms) { app.continue_level_search() }
     }
 
     goal_keys(edit app)
@@ -40,7 +40,7 @@ fn goal_keys(edit app: App) {
   ui.key_help()
 }
 
-fn search_result(finished: Search) {
+fn level_search_result(finished: LevelSearch) {
   level = finished.best_level
   totals = finished.best_totals()
   ui.column(() => {
@@ -110,7 +110,7 @@ pub fn recommendation_dialog(edit app: App, advised: Recommendation) {
   })
 }
 
-fn question_dialog(question: Question, gap: Size, children: fn()) {
+fn question_dialog(question: PairQuestion, gap: Size, children: fn()) {
   ui.dialog("recommend", "Recommend a level and a target", width: wide, gap: gap, () => {
     ui.column(() => {
       ui.label("Goal: serve at least ◂ {question.goal}% ▸ of demand in every period")

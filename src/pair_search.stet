@@ -1,4 +1,4 @@
-// Looks for the reorder level and target that come closest to the goal in every period.
+// `r`'s search, for the reorder level and target that come closest to the goal in every period.
 //
 // Every pair is tried, since a higher level or target can do worse as well as better. The search
 // runs in slices, so that the screen stays alive.
@@ -11,7 +11,7 @@ import ./replay { Replay, Shelf }
 pub data Pair { level: Number, target: Number } where level <= target
 
 // The search ignores the level and the target in these settings, and keeps the rest.
-pub data Question {
+pub data PairQuestion {
   shelf: Shelf,
   settings: Settings,
   past: Frozen<History>,
@@ -19,11 +19,11 @@ pub data Question {
   limit: Number,  // the highest target to try
 }
 
-pub fn Question.settings_with(self, pair: Pair) -> Settings {
+pub fn PairQuestion.settings_with(self, pair: Pair) -> Settings {
   Settings { ..@settings, reorder_level: pair.level, target_stock: pair.target }
 }
 
-pub fn Question.replay_with(self, pair: Pair) -> Replay {
+pub fn PairQuestion.replay_with(self, pair: Pair) -> Replay {
   claim result.shelf == @shelf and result.is_of(@past)
   claim result.settings.reorder_level == pair.level and result.settings.target_stock == pair.target
   claim result.settings.case_size == @settings.case_size
@@ -44,7 +44,7 @@ data Score {
 
 Score is Ordered
 
-fn Question.score(self, pair: Pair) -> Score {
+fn PairQuestion.score(self, pair: Pair) -> Score {
   spec entries = @replay_with(pair).entries
   claim result.shortfall == periods_of(entries).sum(period => period.shortfall(@goal))
   claim (result.shortfall == 0) == @is_met_by(pair)
@@ -71,7 +71,7 @@ spec fn is_better(a: Score, b: Score) -> Bool {
 }
 
 // No pair up to the limit is better than this one.
-pub spec fn Question.is_best(self, best: Pair) -> Bool {
+pub spec fn PairQuestion.is_best(self, best: Pair) -> Bool {
   best.target <= @limit and @score(best) returns _ and every pair: Pair {
     if pair.target <= @limit {
       @score(pair) returns _ and not is_better(@score(pair), @score(best))
@@ -80,7 +80,7 @@ pub spec fn Question.is_best(self, best: Pair) -> Bool {
 }
 
 // This pair meets the goal in every period.
-pub spec fn Question.is_met_by(self, pair: Pair) -> Bool {
+pub spec fn PairQuestion.is_met_by(self, pair: Pair) -> Bool {
   @replay_with(pair) returns _
     and periods_of(@replay_with(pair).entries) returns _
     and every period in periods_of(@replay_with(pair).entries) {
@@ -89,13 +89,13 @@ pub spec fn Question.is_met_by(self, pair: Pair) -> Bool {
 }
 
 // The order never lets less waste outweigh the goal: if any pair meets it, then the best one does.
-pub proof fn best_meets_goal_if_any_does(question: Question, best: Pair, other: Pair) {
+pub proof fn best_meets_goal_if_any_does(question: PairQuestion, best: Pair, other: Pair) {
   require question.is_best(best) and other.target <= question.limit and question.is_met_by(other)
 
   claim question.is_met_by(best)
 }
 
-pub proof fn only_one_is_best(question: Question, a: Pair, b: Pair) {
+pub proof fn only_one_is_best(question: PairQuestion, a: Pair, b: Pair) {
   require question.is_best(a) and question.is_best(b)
 
   claim a == b
@@ -107,7 +107,7 @@ spec fn is_no_later(pair: Pair, last: Pair) -> Bool {
 
 // Pairs are tried by target, and then by level.
 pub type PairSearch {
-  pub readonly question: Question,
+  pub readonly question: PairQuestion,
   pub readonly best: Pair,
   best_score: Score,
   last_tried: Pair,
@@ -120,7 +120,7 @@ pub type PairSearch {
     }
   }
 
-pub fn PairSearch.new(question: Question) -> PairSearch {
+pub fn PairSearch.new(question: PairQuestion) -> PairSearch {
   claim identical(result.question, question)
 
   first = Pair { level: 0, target: 0 }

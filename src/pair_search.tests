@@ -1,15 +1,15 @@
 import ./ordering { max_number }
 import ./samples { Few, Sales, Shop, daily_settings, history_of, steady }
 
-fn finished(question: Question) -> PairSearch {
+fn finished(question: PairQuestion) -> PairSearch {
   var search = PairSearch(question)
   while not search.is_done() { search.advance(0) }
   search
 }
 
 // Single units that are delivered at once, and never spoil.
-fn question_on(sales: [Sales], goal: Goal, limit: Number) -> Question {
-  Question {
+fn question_on(sales: [Sales], goal: Goal, limit: Number) -> PairQuestion {
+  PairQuestion {
     shelf: Shelf { opening_stock: 0, life: none },
     settings: Settings { ..daily_settings(), case_size: 1, delivery_delay: 0 },
     past: Frozen.of(history_of(sales)),
@@ -32,7 +32,7 @@ test "the limit itself is tried, and nothing above it" {
 test "when nothing tells pairs apart, the lowest is chosen" {
   question = question_on(steady(60, 5), 95, each(Number(0), Number(9)))
   never_orders = Settings { ..question.settings, ordering_days: Set() }
-  expect finished(Question { ..question, settings: never_orders }).best
+  expect finished(PairQuestion { ..question, settings: never_orders }).best
     == Pair { level: 0, target: 0 }
 }
 
@@ -80,7 +80,7 @@ test "matches a ranking of every pair, however it's sliced" (
     }
   }
 
-  var search = PairSearch(Question {
+  var search = PairSearch(PairQuestion {
     shelf: shop.shelf(),
     settings: shop.settings(),
     past: Frozen.of(past),

@@ -2,7 +2,7 @@
 import ./first_delivery
 import ./history
 import ./ordering { Settings }
-import ./pair_search { Pair, PairSearch, Question }
+import ./pair_search { Pair, PairSearch, PairQuestion }
 import ./periods { Period, period_days, periods_of }
 import ./replay { Replay }
 import ./totals { Totals }
@@ -15,20 +15,20 @@ pub type Inquiry { pub readonly choice: PairSearch, pub readonly trial: PairSear
   claim identical(@trial?.question, trial_question(@choice.question))
 
 // The same question, of the history without its last period.
-fn trial_question(question: Question) -> Question? {
+fn trial_question(question: PairQuestion) -> PairQuestion? {
   spec known = question.past.days
   claim (result is none) == (known.size < 56)
   claim if result is some(earlier) {
     earlier.past.days == known[..known.size - 28]
-      and identical(Question { ..earlier, past: question.past }, question)
+      and identical(PairQuestion { ..earlier, past: question.past }, question)
   }
 
   days = question.past.days.size
   if days < trial_days { return none }
-  Question { ..question, past: Frozen.of(question.past.first_days(days - period_days)) }
+  PairQuestion { ..question, past: Frozen.of(question.past.first_days(days - period_days)) }
 }
 
-pub fn Inquiry.new(question: Question) -> Inquiry {
+pub fn Inquiry.new(question: PairQuestion) -> Inquiry {
   claim identical(result.choice.question, question)
 
   Inquiry {
@@ -72,7 +72,7 @@ pub fn Results.last_period(self) -> Period { @periods[@periods.size - 1] }
 pub data Trial { pair: Pair, results: Results }
 
 pub type Recommendation {
-  pub readonly question: Question,
+  pub readonly question: PairQuestion,
   pub readonly pair: Pair,
   pub readonly before: Results,
   pub readonly after: Results,
@@ -147,7 +147,7 @@ pub proof fn no_limit_saves_a_lost_period(advised: Recommendation, other: Pair) 
 // have different levels and targets, as they do once each has had its own recommendation accepted.
 pub proof fn trial_ignores_the_last_period(a: Recommendation, b: Recommendation) {
   require identical(
-    Question { ..a.question, past: b.question.past, settings: b.question.settings },
+    PairQuestion { ..a.question, past: b.question.past, settings: b.question.settings },
     b.question,
   )
   require identical(a.question.settings_with(a.pair), b.question.settings_with(a.pair))

@@ -27,7 +27,7 @@ test "one bad period is enough to miss the goal" {
 
 fn for_shop(shop: Shop, sales: [Sales], goal: Goal, limit: Few) -> Recommendation {
   past = Frozen.of(history_of(sales))
-  recommend(Question { shelf: shop.shelf(), settings: shop.settings(), past, goal, limit })
+  recommend(PairQuestion { shelf: shop.shelf(), settings: shop.settings(), past, goal, limit })
 }
 
 test "whatever sells in the last period, the trial has the advice from before it" (

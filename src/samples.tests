@@ -5,7 +5,7 @@ import ./goal { Goal }
 import ./history { History }
 import ./inputs { Product }
 import ./ordering { Number, Positive, Settings, Weekday }
-import ./pair_search { Question }
+import ./pair_search { PairQuestion }
 import ./recommendation { Inquiry, Recommendation }
 import ./replay { Replay, Shelf }
 import ./workbench { Workbench }
@@ -106,7 +106,7 @@ pub fn Shop.sales_over(self, days: Size) -> List<Sales> {
 pub fn Shop.past(self) -> History { history_of(@sales()) }
 
 // The question's own settings stand for the old ones.
-pub fn recommend(question: Question) -> Recommendation {
+pub fn recommend(question: PairQuestion) -> Recommendation {
   var inquiry = Inquiry(question)
   while not inquiry.is_done() { inquiry.advance(100) }
   Recommendation(inquiry, Replay(question.shelf, question.settings, question.past))
@@ -123,7 +123,7 @@ pub fn tea_advice(sales: [Sales], goal: Goal) -> Recommendation {
   }
 
   shelf = Shelf { opening_stock: 10, life: none }
-  recommend(Question { shelf, settings, past: Frozen.of(history_of(sales)), goal, limit: 20 })
+  recommend(PairQuestion { shelf, settings, past: Frozen.of(history_of(sales)), goal, limit: 20 })
 }
 
 pub const milk_json =

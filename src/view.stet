@@ -23,7 +23,7 @@ const key_help = "↑↓ field  0-9 ←→ edit  [ ] scroll  v view  f find  r r
 pub fn show(edit app: App, store: fn(Change) -> Text fails io.Error) {
   match app.dialog {
     :closed => main_screen(edit app)
-    :search(running) => dialogs.search_dialog(edit app, running)
+    :level_search(running) => dialogs.level_search_dialog(edit app, running)
     :inquiry(running) => dialogs.inquiry_dialog(edit app, running.choice)
     :recommendation(advised) => dialogs.recommendation_dialog(edit app, copy advised)
     :save => dialogs.save_dialog(edit app, store)
@@ -44,7 +44,7 @@ fn main_screen(edit app: App) {
 
   form_keys(edit app)
   if ui.is_pressed(:char('v')) { app.shows_days = not app.shows_days }
-  if ui.is_pressed(:char('f')) { app.start_search() }
+  if ui.is_pressed(:char('f')) { app.start_level_search() }
   if ui.is_pressed(:char('r')) { app.start_inquiry() }
   if ui.is_pressed(:char('s')) { app.start_saving() }
   if ui.is_pressed(:char('q')) {

@@ -1,14 +1,14 @@
 import ./samples { Shop, daily_settings, history_of, steady }
 
-fn finished(question: Question) -> Search {
-  var search = Search(question)
+fn finished(question: LevelQuestion) -> LevelSearch {
+  var search = LevelSearch(question)
   while not search.is_done() { search.advance(0) }
   search
 }
 
 // Twenty days that sell 5 each, with single units delivered the next day.
-fn steady_question(opening_stock: Number, goal: Goal) -> Question {
-  Question {
+fn steady_question(opening_stock: Number, goal: Goal) -> LevelQuestion {
+  LevelQuestion {
     shelf: Shelf { opening_stock, life: none },
     settings: Settings { ..daily_settings(), case_size: 1, delivery_delay: 1 },
     past: Frozen.of(history_of(steady(20, 5))),
@@ -41,7 +41,7 @@ test "matches a look at every level" (shop: Shop, goal: Goal) {
   }
 
   lowest = served.find_where(tenths => tenths >= goal * 10)
-  search = finished(Question {
+  search = finished(LevelQuestion {
     shelf: shop.shelf(),
     settings: shop.settings(),
     past: Frozen.of(shop.past()),

@@ -1,4 +1,4 @@
-// Looks for the lowest reorder level that serves enough of the demand.
+// `f`'s search, for the lowest reorder level that serves enough of the demand.
 //
 // Every level is tried, from 0 up. Bisecting would be wrong, since a higher level can miss more: it
 // moves every later order, and leaves older stock to spoil. The search runs in slices, so that the
@@ -10,20 +10,20 @@ import ./replay { Replay, Shelf }
 import ./totals { Totals }
 
 // The search ignores the reorder level in these settings, and keeps the rest.
-pub data Question { shelf: Shelf, settings: Settings, past: Frozen<History>, goal: Goal }
+pub data LevelQuestion { shelf: Shelf, settings: Settings, past: Frozen<History>, goal: Goal }
 
-fn Question.replay_at(self, level: Int) -> Replay {
+fn LevelQuestion.replay_at(self, level: Int) -> Replay {
   claim result.shelf == @shelf and result.is_of(@past) and result.settings.reorder_level == level
   claim identical(Settings { ..result.settings, reorder_level: @settings.reorder_level }, @settings)
 
   Replay(@shelf, Settings { ..@settings, reorder_level: Number(level) }, @past)
 }
 
-fn Question.missed_at(self, level: Int) -> Int {
+fn LevelQuestion.missed_at(self, level: Int) -> Int {
   @replay_at(level).entries.sum(entry => entry.missed)
 }
 
-fn Question.most_missed(self) -> Int {
+fn LevelQuestion.most_missed(self) -> Int {
   // Missing this many still meets the goal, and missing one more doesn't.
   spec demand = @past.days.sum(day => day.sold + day.estimated())
   claim (demand - result - 1) * 100 < demand * @goal <= (demand - result) * 100
@@ -31,8 +31,8 @@ fn Question.most_missed(self) -> Int {
   @past.days.sum(day => day.sold + day.estimated()) * (100 - @goal) / 100
 }
 
-pub type Search {
-  pub readonly question: Question,
+pub type LevelSearch {
+  pub readonly question: LevelQuestion,
   pub readonly levels_tried: Size,
   pub readonly best_level: Number,
   best_missed: Int,
@@ -48,10 +48,10 @@ pub type Search {
     @question.missed_at(level) > max(@best_missed, @most_missed)
   }
 
-pub fn Search.new(question: Question) -> Search {
+pub fn LevelSearch.new(question: LevelQuestion) -> LevelSearch {
   claim identical(result.question, question)
 
-  Search {
+  LevelSearch {
     question,
     levels_tried: 1,
     best_level: 0,
@@ -60,9 +60,9 @@ pub fn Search.new(question: Question) -> Search {
   }
 }
 
-pub fn Search.meets_goal(self) -> Bool { @best_missed <= @most_missed }
+pub fn LevelSearch.meets_goal(self) -> Bool { @best_missed <= @most_missed }
 
-pub fn Search.is_done(self) -> Bool {
+pub fn LevelSearch.is_done(self) -> Bool {
   claim if @meets_goal() or @levels_tried > @question.settings.target_stock { result }
 
   // It only gives up when no level at all meets the goal.
@@ -80,7 +80,7 @@ pub fn Search.is_done(self) -> Bool {
   @meets_goal() or @levels_tried > @question.settings.target_stock
 }
 
-pub fn Search.best_totals(self) -> Totals {
+pub fn LevelSearch.best_totals(self) -> Totals {
   // The figures that are shown with a level bear out what the search says of it.
   spec sold = result.sold.recorded + result.sold.estimated
   spec missed = result.missed.recorded + result.missed.estimated
@@ -96,7 +96,7 @@ pub fn Search.best_totals(self) -> Totals {
 }
 
 // Tries more levels, until it has replayed about this many days.
-pub fn Search.advance(edit self, days: Size) {
+pub fn LevelSearch.advance(edit self, days: Size) {
   claim identical(@question, old @question)
 
   // Even the shortest slice gets somewhere.
@@ -108,7 +108,7 @@ pub fn Search.advance(edit self, days: Size) {
   }
 }
 
-fn Search.try_next_level(edit self) {
+fn LevelSearch.try_next_level(edit self) {
   require not @is_done()
 
   missed = @question.missed_at(@levels_tried)
