@@ -7,19 +7,19 @@ import ./goal { Goal }
 import ./level_search { LevelQuestion, LevelSearch }
 import ./ordering { Settings }
 import ./pair_search { PairQuestion }
-import ./recommendation { Inquiry, Recommendation }
+import ./recommendation { PendingRecommendation, Recommendation }
 import ./workbench { Workbench, is_outcome_of }
 
 // A search for a level replays about this many days between one frame and the next.
 const days_per_level_search_slice = 200_000
 
 // This is enough to recommend at once for a few months and a limit of about 100.
-const days_per_inquiry_slice = 500_000
+const days_per_recommendation_slice = 500_000
 
 pub type Dialog =
   | closed
   | level_search(LevelSearch)
-  | inquiry(Inquiry)  // It becomes a recommendation when it's done.
+  | pending_recommendation(PendingRecommendation)
   | recommendation(Frozen<Recommendation>)
   | save
   | quit
@@ -46,11 +46,13 @@ pub type App {
   }
 
   // So is a recommendation, and the one that was accepted is at least about this product.
-  claim if @dialog is :inquiry(running) { is_asked_of(running.choice.question, @bench, @goal) }
-  claim if @dialog is :recommendation(advised) {
-    is_asked_of(advised.question, @bench, @goal) and is_about_product(advised, @bench)
+  claim if @dialog is :pending_recommendation(running) {
+    is_asked_of(running.choice.question, @bench, @goal)
   }
-  claim if @last_accepted is some(advised) { is_about_product(advised, @bench) }
+  claim if @dialog is :recommendation(recommended) {
+    is_asked_of(recommended.question, @bench, @goal) and is_about_product(recommended, @bench)
+  }
+  claim if @last_accepted is some(recommended) { is_about_product(recommended, @bench) }
   claim every method except [accept_recommendation] {
     identical(@last_accepted, old @last_accepted)
   }
@@ -81,10 +83,10 @@ spec fn is_asked_of(question: PairQuestion, bench: Workbench, goal: Goal) -> Boo
     and question.limit == bench.limit()
 }
 
-spec fn is_about_product(advised: Recommendation, bench: Workbench) -> Bool {
-  advised.question.shelf == bench.product.shelf()
-    and identical(advised.question.past, bench.past)
-    and advised.before.are_of(bench.before.replay)
+spec fn is_about_product(recommended: Recommendation, bench: Workbench) -> Bool {
+  recommended.question.shelf == bench.product.shelf()
+    and identical(recommended.question.past, bench.past)
+    and recommended.before.are_of(bench.before.replay)
 }
 
 pub fn App.new(take bench: Workbench) -> App {
@@ -150,10 +152,10 @@ pub fn App.continue_level_search(edit self) {
 
 pub fn App.change_goal(edit self, step: Int) {
   goal = Goal.of(@goal + step) else return
-  is_recommending = @dialog is :inquiry(_) | :recommendation(_)
+  is_recommending = @dialog is :pending_recommendation(_) | :recommendation(_)
   @dialog = :closed
   @goal = goal
-  if is_recommending { @start_inquiry() } else { @start_level_search() }
+  if is_recommending { @start_recommendation() } else { @start_level_search() }
 }
 
 pub fn App.use_found_level(edit self) {
@@ -166,12 +168,12 @@ pub fn App.use_found_level(edit self) {
   if @dialog is :level_search(found) and found.is_done() { @apply(:set_level(found.best_level)) }
 }
 
-pub fn App.start_inquiry(edit self) {
+pub fn App.start_recommendation(edit self) {
   claim identical(@bench, old @bench)
-  claim @bench.form.case_size == 0 or @dialog is :inquiry(_) | :recommendation(_)
+  claim @bench.form.case_size == 0 or @dialog is :pending_recommendation(_) | :recommendation(_)
 
   settings = @settings_at_level_zero() else return
-  @dialog = :inquiry(Inquiry(PairQuestion {
+  @dialog = :pending_recommendation(PendingRecommendation(PairQuestion {
     shelf: @bench.product.shelf(),
     settings,
     past: @bench.past,
@@ -179,20 +181,23 @@ pub fn App.start_inquiry(edit self) {
     limit: @bench.limit(),
   }))
 
-  @continue_inquiry()
+  @continue_recommendation()
 }
 
-pub fn App.continue_inquiry(edit self) {
-  if edit @dialog is :inquiry(running) { running.advance(days_per_inquiry_slice) }
-  if @dialog is :inquiry(finished) and finished.is_done() {
+pub fn App.continue_recommendation(edit self) {
+  if edit @dialog is :pending_recommendation(running) {
+    running.advance(days_per_recommendation_slice)
+  }
+
+  if @dialog is :pending_recommendation(finished) and finished.is_done() {
     @dialog = :recommendation(Frozen.of(Recommendation(finished, @bench.before.replay)))
   }
 }
 
-spec fn is_in_form(advised: Recommendation, current: Form) -> Bool {
-  current.reorder_level == advised.pair.level
-    and current.target_stock == advised.pair.target
-    and current.holds_all_but_pair(advised.question.settings)
+spec fn is_in_form(recommended: Recommendation, current: Form) -> Bool {
+  current.reorder_level == recommended.pair.level
+    and current.target_stock == recommended.pair.target
+    and current.holds_all_but_pair(recommended.question.settings)
 }
 
 pub fn App.accept_recommendation(edit self) {
@@ -206,9 +211,9 @@ pub fn App.accept_recommendation(edit self) {
   // Its target doesn't become the limit at the next edit, either.
   claim if old @dialog is :recommendation(shown) { @bench.held_limit == shown.question.limit }
 
-  :recommendation(advised) = @dialog else return
-  @last_accepted = advised
-  @apply(:set_pair(advised.pair.level, advised.pair.target))
+  :recommendation(recommended) = @dialog else return
+  @last_accepted = recommended
+  @apply(:set_pair(recommended.pair.level, recommended.pair.target))
 }
 
 // A recommendation is only evidence for the very settings that it left in the form.
@@ -248,8 +253,8 @@ pub fn App.save(edit self, date: time.Date, store: fn(Change) -> Text fails io.E
 
   // It has the last recommendation that was accepted just when the form is as that left it.
   claim before hand_over(given, _) {
-    if old @last_accepted is some(advised) and is_in_form(advised, (old @bench).form) {
-      given.recommendation is some(evidence) and identical(evidence, advised)
+    if old @last_accepted is some(recommended) and is_in_form(recommended, (old @bench).form) {
+      given.recommendation is some(evidence) and identical(evidence, recommended)
     } else {
       given.recommendation is none
     }

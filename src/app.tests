@@ -8,7 +8,7 @@ import ./totals { Totals }
 type Step =
   | change(Edit)
   | find_level
-  | inquire
+  | recommend
   | raise_goal
   | use_level
   | accept
@@ -17,8 +17,8 @@ type Step =
 
 // Starts a recommendation, and runs all of its slices.
 pub fn ask_for_recommendation(edit state: App) {
-  state.start_inquiry()
-  while state.dialog is :inquiry(_) { state.continue_inquiry() }
+  state.start_recommendation()
+  while state.dialog is :pending_recommendation(_) { state.continue_recommendation() }
 }
 
 // Returns the change that's handed over.
@@ -39,14 +39,14 @@ test "whatever came before, a saved change has the results of the form's setting
   ending: List<Step> = if each(true, false) {
     [:change(:set_level(Number(3)))]
   } else {
-    [:inquire, :accept]
+    [:recommend, :accept]
   }
 
   for step in steps + ending + [:start_saving] {
     match step {
       :change(change) => state.apply(change)
       :find_level => state.start_level_search()
-      :inquire => state.start_inquiry()
+      :recommend => state.start_recommendation()
       :accept => state.accept_recommendation()
       :raise_goal => state.change_goal(1)
       :use_level => state.use_found_level()
@@ -61,9 +61,9 @@ test "whatever came before, a saved change has the results of the form's setting
   expect proposal.after.totals == Totals(Replay(fresh.product.shelf(), settings, fresh.past))
   expect proposal.before.totals == fresh.before.totals
   expect not state.has_unsaved_change()
-  if proposal.recommendation is some(advised) {
-    expect advised.before.totals == proposal.before.totals
-    expect advised.after.totals == proposal.after.totals
+  if proposal.recommendation is some(recommended) {
+    expect recommended.before.totals == proposal.before.totals
+    expect recommended.after.totals == proposal.after.totals
   }
 }
 
@@ -75,14 +75,14 @@ test "a level that was found for other settings isn't used" {
   expect state.bench.form.reorder_level == 5
 }
 
-fn accept_advice(edit state: App) {
-  state.start_inquiry()
+fn recommend_and_accept(edit state: App) {
+  state.start_recommendation()
   state.accept_recommendation()
 }
 
 test "a change to any of the five settings drops the recommendation, until it's undone" {
   var state = App(milk_bench())
-  accept_advice(edit state)
+  recommend_and_accept(edit state)
   moves = each(0..5)
   for _ in 0..moves { state.apply(:next_field) }
 
@@ -96,10 +96,10 @@ test "a change to any of the five settings drops the recommendation, until it's 
 
 test "only the last recommendation that was accepted counts" {
   var state = App(milk_bench())
-  accept_advice(edit state)
+  recommend_and_accept(edit state)
   first = copy state.bench.form
   state.change_goal(-45)
-  accept_advice(edit state)
+  recommend_and_accept(edit state)
   expect saved(edit state)?.recommendation?.question.goal == 50
 
   state.apply(:set_pair(first.reorder_level, first.target_stock))
@@ -108,7 +108,7 @@ test "only the last recommendation that was accepted counts" {
 
 test "a pair that was recommended for other settings isn't used" {
   var state = App(milk_bench())
-  state.start_inquiry()
+  state.start_recommendation()
   state.apply(:increase)
   state.accept_recommendation()
   expect state.bench.form.reorder_level == 5 and state.last_accepted is none
@@ -171,8 +171,8 @@ test "whatever I do, the last period's sales affect neither the trial's limit no
     }
 
     ask_for_recommendation(edit state)
-    :recommendation(advised) = state.dialog else return none
-    some((advised.question.limit, advised.trial?.pair))
+    :recommendation(recommended) = state.dialog else return none
+    some((recommended.question.limit, recommended.trial?.pair))
   })
 
   expect trials[0] == trials[1]
@@ -189,7 +189,7 @@ test "an accepted limit stays until a digit is typed in the target" {
   )
   var state = App(milk_bench())
   edit_field(edit state, :target_stock, [:digit(3), :digit(0)])
-  accept_advice(edit state)
+  recommend_and_accept(edit state)
   edit_field(edit state, field, [change])
   expect state.bench.limit() == limit
 

@@ -2,13 +2,13 @@
 import printf
 import time
 import unicode
-import ./advice { Row, share_in }
 import ./comparison { Measure }
 import ./history { Day, days_compared }
 import ./ledger { Column, estimate_cell }
 import ./ordering { Number, Settings, Weekday, weekday_of }
 import ./periods { period_days }
 import ./recommendation { Recommendation, Results }
+import ./recommendation_text { Row, share_in }
 import ./replay { Replay, Shelf }
 import ./totals { Totals }
 import ./warnings
@@ -31,8 +31,8 @@ pub fn Change.document(self) -> Text {
     section("Results of the replay", results_table(@before.totals, @after.totals)),
   ]
 
-  if @recommendation is some(advised) {
-    sections.push(section("Recommendation", recommendation_note(advised)))
+  if @recommendation is some(recommended) {
+    sections.push(section("Recommendation", recommendation_note(recommended)))
   }
 
   sections += [
@@ -105,24 +105,24 @@ fn results_table(before: Totals, after: Totals) -> Text {
 
 fn warning_lines(sentences: [Text]) -> Text { sentences.map(sentence => "\n{sentence}").join("") }
 
-fn recommendation_note(advised: Recommendation) -> Text {
+fn recommendation_note(recommended: Recommendation) -> Text {
   var rows: List<List<Text>> = [["", "Old", "Recommended"]]
   for row in Row.all {
-    rows.push([row.title, row.figure(advised.before), row.figure(advised.after)])
+    rows.push([row.title, row.figure(recommended.before), row.figure(recommended.after)])
   }
 
   """
-    Goal: serve at least {advised.question.goal}% of demand in every period
-    {advice.limit_line(advised.question.limit)}
-    {advice.pair_line(advised)}
-    {advice.verdict(advised)}{warning_lines(warnings.of_recommendation(advised))}
+    Goal: serve at least {recommended.question.goal}% of demand in every period
+    {recommendation_text.limit_line(recommended.question.limit)}
+    {recommendation_text.pair_line(recommended)}
+    {recommendation_text.verdict(recommended)}{warning_lines(warnings.of_recommendation(recommended))}
 
     {aligned(rows)}
-    {advice.trial_note(advised)}
+    {recommendation_text.trial_note(recommended)}
 
     Demand served in each period. Periods are {period_days} days, counted back from the last
     day, and any days left over join the first.
-    {periods_table(advised.before, advised.after)}
+    {periods_table(recommended.before, recommended.after)}
     """
 }
 

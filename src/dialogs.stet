@@ -2,13 +2,13 @@
 import io
 import time
 import extra/term_ui as ui
-import ./advice { Row }
 import ./app { App }
 import ./change { Change }
 import ./comparison { Measure }
 import ./level_search { LevelSearch }
-import ./pair_search { PairSearch, PairQuestion }
-import ./recommendation { Recommendation, Results }
+import ./pair_search { PairQuestion }
+import ./recommendation { PendingRecommendation, Recommendation, Results }
+import ./recommendation_text { Row }
 import ./styles
 import ./totals { share_tenths }
 import ./warnings
@@ -71,26 +71,26 @@ fn show_warnings(sentences: [Text]) {
   for sentence in sentences { ui.text(sentence, style: styles.warning) }
 }
 
-pub fn inquiry_dialog(edit app: App, running: PairSearch) {
-  question_dialog(running.question, gap: 1, () => {
-    (tried, pairs) = (running.pairs_tried(), running.pair_count())
+pub fn pending_recommendation_dialog(edit app: App, pending: PendingRecommendation) {
+  recommendation_frame(pending.choice.question, gap: 1, () => {
+    (tried, pairs) = (pending.choice.pairs_tried(), pending.choice.pair_count())
     ui.label("Tried {tried} of {pairs} pairs")
 
     // There can be more pairs than a bar can count.
     ui.progress_bar(share_tenths(tried, pairs), 1000)
-    if ui.every("slice", 1ms) { app.continue_inquiry() }
+    if ui.every("slice", 1ms) { app.continue_recommendation() }
     goal_keys(edit app)
   })
 }
 
-pub fn recommendation_dialog(edit app: App, advised: Recommendation) {
+pub fn recommendation_dialog(edit app: App, recommended: Recommendation) {
   // At 24 rows, there's room for the blank lines and only one warning.
-  sentences = warnings.of_recommendation(advised)
-  question_dialog(advised.question, gap: if sentences.size > 1 { 0 } else { 1 }, () => {
+  sentences = warnings.of_recommendation(recommended)
+  recommendation_frame(recommended.question, gap: if sentences.size > 1 { 0 } else { 1 }, () => {
     ui.column(() => {
-      ui.label(advice.pair_line(advised))
-      style = if advised.meets_goal() { styles.good } else { styles.warning }
-      ui.text(advice.verdict(advised), style: style)
+      ui.label(recommendation_text.pair_line(recommended))
+      style = if recommended.meets_goal() { styles.good } else { styles.warning }
+      ui.text(recommendation_text.verdict(recommended), style: style)
       show_warnings(sentences)
     })
 
@@ -100,21 +100,22 @@ pub fn recommendation_dialog(edit app: App, advised: Recommendation) {
         for row in Row.all { ui.label(row.title) }
       })
 
-      results_column("Old", advised.before)
-      results_column("Recommended", advised.after)
+      results_column("Old", recommended.before)
+      results_column("Recommended", recommended.after)
     })
 
-    ui.text(advice.trial_note(advised))
+    ui.text(recommendation_text.trial_note(recommended))
     if ui.is_pressed(:enter, help: "use it") { app.accept_recommendation() }
     goal_keys(edit app)
   })
 }
 
-fn question_dialog(question: PairQuestion, gap: Size, children: fn()) {
+// The box, the goal and the limit, which stay as they are when a recommendation is ready.
+fn recommendation_frame(question: PairQuestion, gap: Size, children: fn()) {
   ui.dialog("recommend", "Recommend a level and a target", width: wide, gap: gap, () => {
     ui.column(() => {
       ui.label("Goal: serve at least ◂ {question.goal}% ▸ of demand in every period")
-      ui.label(advice.limit_line(question.limit))
+      ui.label(recommendation_text.limit_line(question.limit))
     })
 
     children()

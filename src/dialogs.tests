@@ -103,8 +103,8 @@ test "the recommendation is whole with the widest warnings, alone or together" {
   screen = Screen(milk_selling(busy + later), "\t\t\t55\t{days_off}r")
   shown = dialog_words(screen.text)
 
-  :recommendation(advised) = screen.state.dialog else panic("the search is short")
-  sentences = warnings.of_recommendation(advised)
+  :recommendation(recommended) = screen.state.dialog else panic("the search is short")
+  sentences = warnings.of_recommendation(recommended)
   expect sentences.size == count
   for sentence in sentences { expect shown.contains(sentence.replace("\n", " ")) }
   expect shown.starts_with("╭ Recommend a level") and shown.contains("escape cancel ╰─")

@@ -10,8 +10,9 @@ import ./totals { Totals }
 // A trial needs a period to choose on, and another to be tried on.
 pub const trial_days = 2 * period_days
 
-// The two searches behind a recommendation. The trial's is never given the last period.
-pub type Inquiry { pub readonly choice: PairSearch, pub readonly trial: PairSearch? }
+// The two searches that make a recommendation once they're done. The trial's is never given the
+// last period.
+pub type PendingRecommendation { pub readonly choice: PairSearch, pub readonly trial: PairSearch? }
   claim identical(@trial?.question, trial_question(@choice.question))
 
 // The same question, of the history without its last period.
@@ -28,19 +29,21 @@ fn trial_question(question: PairQuestion) -> PairQuestion? {
   PairQuestion { ..question, past: Frozen.of(question.past.first_days(days - period_days)) }
 }
 
-pub fn Inquiry.new(question: PairQuestion) -> Inquiry {
+pub fn PendingRecommendation.new(question: PairQuestion) -> PendingRecommendation {
   claim identical(result.choice.question, question)
 
-  Inquiry {
+  PendingRecommendation {
     choice: PairSearch(question),
     trial: trial_question(question).map(earlier => PairSearch(earlier)),
   }
 }
 
-pub fn Inquiry.is_done(self) -> Bool { @choice.is_done() and (@trial?.is_done() else true) }
+pub fn PendingRecommendation.is_done(self) -> Bool {
+  @choice.is_done() and (@trial?.is_done() else true)
+}
 
 // Each search replays about this many days. The trial's history is shorter, so it's never behind.
-pub fn Inquiry.advance(edit self, days: Size) {
+pub fn PendingRecommendation.advance(edit self, days: Size) {
   claim identical(@choice.question, old @choice.question)
 
   @choice.advance(days)
@@ -91,19 +94,19 @@ pub type Recommendation {
   }
 
 // `before` is the replay of the old settings.
-pub fn Recommendation.new(inquiry: Inquiry, before: Replay) -> Recommendation {
-  require inquiry.is_done()
+pub fn Recommendation.new(pending: PendingRecommendation, before: Replay) -> Recommendation {
+  require pending.is_done()
 
-  claim identical(result.question, inquiry.choice.question) and result.before.are_of(before)
+  claim identical(result.question, pending.choice.question) and result.before.are_of(before)
 
-  question = inquiry.choice.question
-  run = question.replay_with(inquiry.choice.best)
+  question = pending.choice.question
+  run = question.replay_with(pending.choice.best)
   Recommendation {
     question,
-    pair: inquiry.choice.best,
+    pair: pending.choice.best,
     before: Results(before),
     after: Results(run),
-    trial: inquiry.trial.map(search => {
+    trial: pending.trial.map(search => {
       Trial { pair: search.best, results: Results(question.replay_with(search.best)) }
     }),
     lost_period: first_delivery.lost_period(run, question.goal),
@@ -127,15 +130,15 @@ pub fn Recommendation.meets_goal(self) -> Bool {
 }
 
 // When a period is lost, no pair at all meets the goal, so a higher limit can't help.
-pub proof fn no_limit_saves_a_lost_period(advised: Recommendation, other: Pair) {
-  require advised.lost_period is not none
+pub proof fn no_limit_saves_a_lost_period(recommended: Recommendation, other: Pair) {
+  require recommended.lost_period is not none
 
-  claim not advised.question.is_met_by(other)
+  claim not recommended.question.is_met_by(other)
 
-  question = advised.question
+  question = recommended.question
   if question.replay_with(other) returns run {
     first_delivery.nothing_saves_a_lost_period(
-      question.replay_with(advised.pair),
+      question.replay_with(recommended.pair),
       run,
       question.goal,
     )

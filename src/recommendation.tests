@@ -1,28 +1,28 @@
 import ./goal { Goal }
 import ./ordering { Settings }
-import ./samples { Few, Sales, Shop, date_of, history_of, recommend, steady, tea_advice }
+import ./samples { Few, Sales, Shop, date_of, history_of, recommend, recommend_for_tea, steady }
 
-test "the trial shows that advice from a quiet past would have failed" {
-  advised = tea_advice(steady(32, 5) + steady(28, 10), 90)
-  expect advised.pair == Pair { level: 0, target: 9 } and advised.meets_goal()
-  expect advised.after.periods.map(period => period.last) == [date_of(31), date_of(59)]
-  expect advised.after.worst_period().served_tenths() == 900
-  expect advised.before.worst_period().served_tenths() == 1000
+test "the trial shows that a pair from a quiet past would have failed" {
+  recommended = recommend_for_tea(steady(32, 5) + steady(28, 10), 90)
+  expect recommended.pair == Pair { level: 0, target: 9 } and recommended.meets_goal()
+  expect recommended.after.periods.map(period => period.last) == [date_of(31), date_of(59)]
+  expect recommended.after.worst_period().served_tenths() == 900
+  expect recommended.before.worst_period().served_tenths() == 1000
 
-  trial = advised.trial else panic("there are two periods")
+  trial = recommended.trial else panic("there are two periods")
   expect trial.pair == Pair { level: 0, target: 5 }
   expect trial.results.last_period().served_tenths() == 500
 }
 
 test "a trial needs 56 days" {
-  advised = tea_advice(steady(28, 5) + steady(27, 10), 95)
-  expect advised.pair == Pair { level: 0, target: 10 } and advised.trial is none
-  expect tea_advice(steady(56, 5), 95).trial is not none
+  recommended = recommend_for_tea(steady(28, 5) + steady(27, 10), 95)
+  expect recommended.pair == Pair { level: 0, target: 10 } and recommended.trial is none
+  expect recommend_for_tea(steady(56, 5), 95).trial is not none
 }
 
 test "one bad period is enough to miss the goal" {
-  advised = tea_advice(steady(280, 20) + steady(28, 22), 95)
-  expect advised.after.totals.served_tenths() > 950 and not advised.meets_goal()
+  recommended = recommend_for_tea(steady(280, 20) + steady(28, 22), 95)
+  expect recommended.after.totals.served_tenths() > 950 and not recommended.meets_goal()
 }
 
 fn for_shop(shop: Shop, sales: [Sales], goal: Goal, limit: Few) -> Recommendation {
@@ -30,7 +30,7 @@ fn for_shop(shop: Shop, sales: [Sales], goal: Goal, limit: Few) -> Recommendatio
   recommend(PairQuestion { shelf: shop.shelf(), settings: shop.settings(), past, goal, limit })
 }
 
-test "whatever sells in the last period, the trial has the advice from before it" (
+test "whatever sells in the last period, the trial has the pair from before it" (
   shop: Shop,
   other: Shop,
   days: u8,

@@ -6,7 +6,7 @@ import ./history { History }
 import ./inputs { Product }
 import ./ordering { Number, Positive, Settings, Weekday }
 import ./pair_search { PairQuestion }
-import ./recommendation { Inquiry, Recommendation }
+import ./recommendation { PendingRecommendation, Recommendation }
 import ./replay { Replay, Shelf }
 import ./workbench { Workbench }
 
@@ -107,13 +107,13 @@ pub fn Shop.past(self) -> History { history_of(@sales()) }
 
 // The question's own settings stand for the old ones.
 pub fn recommend(question: PairQuestion) -> Recommendation {
-  var inquiry = Inquiry(question)
-  while not inquiry.is_done() { inquiry.advance(100) }
-  Recommendation(inquiry, Replay(question.shelf, question.settings, question.past))
+  var pending = PendingRecommendation(question)
+  while not pending.is_done() { pending.advance(100) }
+  Recommendation(pending, Replay(question.shelf, question.settings, question.past))
 }
 
 // Tea comes at once, in single units, and never spoils.
-pub fn tea_advice(sales: [Sales], goal: Goal) -> Recommendation {
+pub fn recommend_for_tea(sales: [Sales], goal: Goal) -> Recommendation {
   settings = Settings {
     reorder_level: 10,
     target_stock: 20,

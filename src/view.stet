@@ -24,8 +24,8 @@ pub fn show(edit app: App, store: fn(Change) -> Text fails io.Error) {
   match app.dialog {
     :closed => main_screen(edit app)
     :level_search(running) => dialogs.level_search_dialog(edit app, running)
-    :inquiry(running) => dialogs.inquiry_dialog(edit app, running.choice)
-    :recommendation(advised) => dialogs.recommendation_dialog(edit app, copy advised)
+    :pending_recommendation(pending) => dialogs.pending_recommendation_dialog(edit app, pending)
+    :recommendation(recommended) => dialogs.recommendation_dialog(edit app, copy recommended)
     :save => dialogs.save_dialog(edit app, store)
     :quit => dialogs.quit_dialog(edit app)
   }
@@ -45,7 +45,7 @@ fn main_screen(edit app: App) {
   form_keys(edit app)
   if ui.is_pressed(:char('v')) { app.shows_days = not app.shows_days }
   if ui.is_pressed(:char('f')) { app.start_level_search() }
-  if ui.is_pressed(:char('r')) { app.start_inquiry() }
+  if ui.is_pressed(:char('r')) { app.start_recommendation() }
   if ui.is_pressed(:char('s')) { app.start_saving() }
   if ui.is_pressed(:char('q')) {
     if app.has_unsaved_change() { app.confirm_quitting() } else { ui.quit() }

@@ -18,10 +18,10 @@ pub fn of_replay(totals: Totals) -> List<Text> {
   sentences
 }
 
-pub fn of_recommendation(advised: Recommendation) -> List<Text> {
-  totals = advised.after.totals
+pub fn of_recommendation(recommended: Recommendation) -> List<Text> {
+  totals = recommended.after.totals
   var sentences = of_replay(totals)
-  if advised.lost_period is some(period) {
+  if recommended.lost_period is some(period) {
     missed = Measure.missed.figure_like(period.demand - period.sold, totals)
     demand = Measure.missed.figure_like(period.demand, totals)
     sentences.push("""

@@ -9,7 +9,7 @@ import ./shops { csv_of, tea_json, yogurt_ending_in, yogurt_json }
 import ./wording { closest, meets, old_yogurt, results }
 
 // All that's said of the sample, after its goal.
-fn yogurt_advice() -> Text {
+fn yogurt_recommendation() -> Text {
   "of demand in every period Limit: a target of 84 Recommended: level 49 and target 61 {meets} "
     + results(old_yogurt, "~97.9% ~95.2% ~23 ~25.9 ~8 ~33")
     + " Trial: the same rules, on the history without its last period, chose level 36 and target 54."
@@ -17,7 +17,7 @@ fn yogurt_advice() -> Text {
 }
 
 fn yogurt_section() -> Text {
-  "Goal: serve at least 95% {yogurt_advice()}"
+  "Goal: serve at least 95% {yogurt_recommendation()}"
     + " Demand served in each period. Periods are 28 days, counted back from the last day,"
     + " and any days left over join the first. Old New"
     + " 2026-09-07 to 2026-10-04 ~84.6% ~100.0% 2026-10-05 to 2026-11-01 ~73.3% ~95.2%"
@@ -26,14 +26,14 @@ fn yogurt_section() -> Text {
 
 test "r recommends a pair, which Escape leaves out of the form" with scenarios {
   on_sample("r", process => {
-    expect recommendation(process).contains("◂ 95% ▸ {yogurt_advice()}")
+    expect recommendation(process).contains("◂ 95% ▸ {yogurt_recommendation()}")
     press(process, escape, "Reorder level 24 24 ")
     expect screen(process).contains("Target stock 84 84 ")
 
     // The old target is still the limit, and the level that's now above the target is no obstacle.
     press(process, "{down}10", "Target stock 84 10 ")
     process.type_text("r")
-    expect recommendation(process).contains(yogurt_advice())
+    expect recommendation(process).contains(yogurt_recommendation())
   })
 }
 
@@ -91,7 +91,8 @@ test "with no ordering days, the closest pair is the lowest" with scenarios {
   })
 }
 
-test "other sales in the last period change the advice, and not the trial's pair" with scenarios {
+test "other sales in the last period change the recommended pair, and not the trial's"
+    with scenarios {
   on_files(yogurt_json, yogurt_ending_in(5), "r", process => {
     shown = recommendation(process)
     expect shown.contains("Recommended: level 50 and target 54")
@@ -99,7 +100,7 @@ test "other sales in the last period change the advice, and not the trial's pair
   })
 }
 
-test "a shop that was never empty gets advice with no marks" with scenarios {
+test "a shop that was never empty gets a recommendation with no marks" with scenarios {
   sales = csv_of(steady(32, 5) + steady(28, 10), first_day: date_of(0))
   on_files(tea_json, sales, "r{left.repeat(5)}", process => {
     shown = recommendation(process)
@@ -115,7 +116,7 @@ test "a shop that was never empty gets advice with no marks" with scenarios {
   })
 }
 
-test "55 days get advice, but no trial" with scenarios {
+test "55 days get a recommendation, but no trial" with scenarios {
   on_files(tea_json, csv_of(steady(28, 5) + steady(27, 10)), "r", process => {
     shown = recommendation(process)
     expect shown.contains("level 0 and target 10") and shown.contains("A trial needs 56 days")

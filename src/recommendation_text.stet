@@ -35,20 +35,20 @@ fn named(pair: Pair) -> Text { "level {pair.level} and target {pair.target}" }
 
 pub fn limit_line(limit: Number) -> Text { "Limit: a target of {limit}" }
 
-pub fn pair_line(advised: Recommendation) -> Text { "Recommended: {named(advised.pair)}" }
+pub fn pair_line(recommended: Recommendation) -> Text { "Recommended: {named(recommended.pair)}" }
 
-pub fn verdict(advised: Recommendation) -> Str {
-  if advised.meets_goal() {
+pub fn verdict(recommended: Recommendation) -> Str {
+  if recommended.meets_goal() {
     "This pair meets the goal in every period."
   } else {
     "No pair up to the limit meets the goal in every period.\nThis is the closest."
   }
 }
 
-pub fn trial_note(advised: Recommendation) -> Text {
-  trial = advised.trial else return "A trial needs {trial_days} days of sales."
+pub fn trial_note(recommended: Recommendation) -> Text {
+  trial = recommended.trial else return "A trial needs {trial_days} days of sales."
   unseen = trial.results.last_period()
-  outcome = if unseen.meets(advised.question.goal) { "met" } else { "fell short of" }
+  outcome = if unseen.meets(recommended.question.goal) { "met" } else { "fell short of" }
   """
     Trial: the same rules, on the history without its last period,
     chose {named(trial.pair)}.
