@@ -31,35 +31,39 @@ fn Measure.value(self, totals: Totals) -> Int {
   }
 }
 
-// The recorded sales of an empty day are only a guess at its demand, even if nothing was added.
-// An estimated sale takes real stock off the shelf, so it bears on all that happens afterward.
 fn Measure.holds_estimate(self, totals: Totals) -> Bool {
   match self {
-    :missed | :served => totals.estimated_days > 0 or totals.unknown_days > 0
+    :missed | :served => totals.some_day_was_empty()
     :missed_recorded => false
     :missed_estimated => true
-    :empty_days | :average_stock | :spoilage | :leftover => totals.sold.estimated > 0
+    :empty_days | :average_stock | :spoilage | :leftover => totals.sold_estimated_demand()
   }
+}
+
+pub fn count_figure(count: Size, holds_estimate: Bool) -> Text {
+  if holds_estimate { "~{count}" } else { "{count}" }
+}
+
+fn tenths_figure(tenths: Size, holds_estimate: Bool) -> Text {
+  "{count_figure(tenths / 10, holds_estimate)}.{tenths % 10}"
+}
+
+pub fn share_figure(tenths: Size, holds_estimate: Bool) -> Text {
+  "{tenths_figure(tenths, holds_estimate)}%"
 }
 
 fn Measure.format(self, value: Size, holds_estimate: Bool) -> Text {
   claim result == @spelled(value, holds_estimate)
 
-  mark = if holds_estimate { "~" } else { "" }
   match self {
-    :served => "{mark}{value / 10}.{value % 10}%"
-    :average_stock => "{mark}{value / 10}.{value % 10}"
-    else => "{mark}{value}"
+    :served => share_figure(value, holds_estimate)
+    :average_stock => tenths_figure(value, holds_estimate)
+    else => count_figure(value, holds_estimate)
   }
 }
 
 pub fn Measure.figure(self, totals: Totals) -> Text {
   @format(@value(totals), @holds_estimate(totals))
-}
-
-// Another number from the same replay, written and marked as this measure is.
-pub fn Measure.figure_like(self, value: Size, totals: Totals) -> Text {
-  @format(value, @holds_estimate(totals))
 }
 
 pub fn Measure.change(self, before: Totals, after: Totals) -> Text {

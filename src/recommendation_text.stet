@@ -1,5 +1,5 @@
 // A recommendation, worded once for both the screen and the saved change.
-import ./comparison { Measure }
+import ./comparison { Measure, count_figure, share_figure }
 import ./ordering { Number }
 import ./pair_search { Pair }
 import ./periods { Period }
@@ -22,13 +22,13 @@ pub fn Row.figure(self, results: Results) -> Text {
     :missed => Measure.missed.figure(totals)
     :average_stock => Measure.average_stock.figure(totals)
     :spoilage => Measure.spoilage.figure(totals)
-    :orders => Measure.spoilage.figure_like(totals.orders, totals)
+    :orders => count_figure(totals.orders, totals.sold_estimated_demand())
   }
 }
 
-// A period's share is marked whenever the whole replay's is.
+// A period's share is marked even if the empty day was in another period.
 pub fn share_in(period: Period, results: Results) -> Text {
-  Measure.served.figure_like(period.served_tenths(), results.totals)
+  share_figure(period.served_tenths(), results.totals.some_day_was_empty())
 }
 
 fn named(pair: Pair) -> Text { "level {pair.level} and target {pair.target}" }

@@ -109,6 +109,14 @@ pub fn Totals.demand(self) -> Units {
   }
 }
 
+// One of the two rules that give a figure its ~. An empty day's recorded sales are only a guess at
+// its demand, even if nothing was added, so this marks demand, missed sales and shares served.
+pub fn Totals.some_day_was_empty(self) -> Bool { @estimated_days > 0 or @unknown_days > 0 }
+
+// The other rule. An estimated sale takes real stock off the shelf, and so bears on all that
+// happens afterward. This marks the results of that: empty shelves, stock, spoilage and orders.
+pub fn Totals.sold_estimated_demand(self) -> Bool { @sold.estimated > 0 }
+
 // In tenths of a percent. It's rounded down, so that 100% means that nothing was missed.
 pub fn share_tenths(sold: Int, demand: Int) -> Int {
   if demand == 0 { return 1000 }

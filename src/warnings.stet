@@ -1,5 +1,5 @@
 // Where the evidence could mislead, worded once for both the dialogs and the saved change.
-import ./comparison { Measure }
+import ./comparison { count_figure }
 import ./recommendation { Recommendation }
 import ./totals { Totals }
 
@@ -22,8 +22,8 @@ pub fn of_recommendation(recommended: Recommendation) -> List<Text> {
   totals = recommended.after.totals
   var sentences = of_replay(totals)
   if recommended.lost_period is some(period) {
-    missed = Measure.missed.figure_like(period.demand - period.sold, totals)
-    demand = Measure.missed.figure_like(period.demand, totals)
+    missed = count_figure(period.demand - period.sold, totals.some_day_was_empty())
+    demand = count_figure(period.demand, totals.some_day_was_empty())
     sentences.push("""
       Sales missed before the first possible delivery already fail the goal
       ({missed} of a period's {demand}), so a higher limit won't help.
