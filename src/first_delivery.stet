@@ -2,8 +2,11 @@
 // anything can be delivered.
 import ./goal { Goal }
 import ./ordering { weekday_of }
-import ./periods { Period, periods_of }
+import ./periods { periods_of }
 import ./replay { Entry, Replay }
+
+// Both figures include estimates.
+pub data LostPeriod { missed_before_delivery: Int, demand: Int }
 
 spec fn can_order(run: Replay, day: Int) -> Bool {
   run.settings.ordering_days.has(weekday_of(run.entries[day].day.date))
@@ -35,9 +38,10 @@ fn days_at_best(run: Replay) -> List<Entry> {
   })
 }
 
-// Returns the first period that fails even then, as it would be then.
-pub fn lost_period(run: Replay, goal: Goal) -> Period? {
-  periods_of(days_at_best(run)).first_where(period => not period.meets(goal))
+// Returns the first period that fails even at best, when it misses only those early sales.
+pub fn lost_period(run: Replay, goal: Goal) -> LostPeriod? {
+  at_best = try periods_of(days_at_best(run)).first_where(period => not period.meets(goal))
+  LostPeriod { missed_before_delivery: at_best.demand - at_best.sold, demand: at_best.demand }
 }
 
 // Whether two replays differ in nothing that bears on the days before the first delivery.

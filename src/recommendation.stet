@@ -1,5 +1,5 @@
 // Recommends a level and a target, and tries the same rules on days that they haven't seen.
-import ./first_delivery
+import ./first_delivery { LostPeriod }
 import ./history
 import ./ordering { Settings }
 import ./pair_search { Pair, PairSearch, PairQuestion }
@@ -80,7 +80,7 @@ pub type Recommendation {
   pub readonly before: Results,
   pub readonly after: Results,
   pub readonly trial: Trial?,
-  pub readonly lost_period: Period?,  // It fails before anything can be delivered.
+  pub readonly lost_period: LostPeriod?,  // It fails before anything can be delivered.
 }
   claim @question.is_best(@pair) and @after.are_of(@question.replay_with(@pair))
   claim @lost_period == first_delivery.lost_period(@question.replay_with(@pair), @question.goal)

@@ -21,9 +21,9 @@ pub fn of_replay(totals: Totals) -> List<Text> {
 pub fn of_recommendation(recommended: Recommendation) -> List<Text> {
   totals = recommended.after.totals
   var sentences = of_replay(totals)
-  if recommended.lost_period is some(period) {
-    missed = count_figure(period.demand - period.sold, totals.some_day_was_empty())
-    demand = count_figure(period.demand, totals.some_day_was_empty())
+  if recommended.lost_period is some(lost) {
+    missed = count_figure(lost.missed_before_delivery, totals.some_day_was_empty())
+    demand = count_figure(lost.demand, totals.some_day_was_empty())
     sentences.push("""
       Sales missed before the first possible delivery already fail the goal
       ({missed} of a period's {demand}), so a higher limit won't help.
