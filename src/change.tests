@@ -92,6 +92,24 @@ test "every setting and figure is under its own heading" (shop: Shop, other: Sho
   }
 }
 
+test "the note on demand counts the history's days, whatever the replays did" (
+  shop: Shop,
+  other: Shop,
+) {
+  (before, after) = (outcome_under(shop.settings(), shop), outcome_under(other.settings(), shop))
+  document = Change { product_name: "Tea", reason: "", date: date_of(0), before, after }.document()
+
+  days = before.replay.entries.map(entry => entry.day)
+  expect lines_under("Demand", document) == [
+    "First day {date_of(0)}",
+    "Last day {date_of(days.size - 1)}",
+    "Recorded sales {days.sum(day => day.sold)}",
+    "Estimated demand on top ~{days.sum(day => day.estimated())}",
+    "Days recorded as empty {days.count(day => day.was_empty())}",
+    "with nothing to go on (~?) {days.count(day => day.demand is :unknown)}",
+  ]
+}
+
 test "no ordering days and no shelf life are spelled out" {
   never_orders = Settings { ..daily_settings(), ordering_days: Set() }
   expect settings_lines(never_orders).last() == ("Ordering days", "none")
