@@ -3,13 +3,13 @@ import printf
 import time
 import unicode
 import ./comparison { Measure }
-import ./history { Day, days_compared }
+import ./history { days_compared }
 import ./ledger { Column, estimate_cell }
 import ./ordering { Number, Settings, Weekday, weekday_of }
 import ./periods { period_days }
 import ./recommendation { Recommendation, Results }
 import ./recommendation_text { Row, share_in }
-import ./replay { Replay, Shelf }
+import ./replay { Entry, Replay, Shelf }
 import ./totals { Totals }
 import ./warnings
 import ./workbench { Outcome }
@@ -37,7 +37,7 @@ pub fn Change.document(self) -> Text {
 
   sections += [
     section("Stock balance", balance_table(@before.totals, @after.totals)),
-    section("Demand", demand_note(before.entries.map(entry => entry.day))),
+    section("Demand", demand_note(before.entries, @before.totals)),
     section("How each day is replayed", method_note(before.shelf)),
     section("Day by day, old settings", ledger_table(before)),
     section("Day by day, new settings", ledger_table(after)),
@@ -155,14 +155,14 @@ fn balance_row(title: Str, totals: Totals) -> List<Text> {
   ]
 }
 
-fn demand_note(days: [Day]) -> Text {
+fn demand_note(entries: [Entry], totals: Totals) -> Text {
   facts = aligned([
-    ["First day", "{days[0].date}"],
-    ["Last day", "{days[days.size - 1].date}"],
-    ["Recorded sales", "{days.sum(day => day.sold)}"],
-    ["Estimated demand on top", "~{days.sum(day => day.estimated())}"],
-    ["Days recorded as empty", "{days.count(day => day.was_empty())}"],
-    ["  with nothing to go on (~?)", "{days.count(day => day.demand is :unknown)}"],
+    ["First day", "{entries[0].day.date}"],
+    ["Last day", "{entries[entries.size - 1].day.date}"],
+    ["Recorded sales", "{totals.demand().recorded}"],
+    ["Estimated demand on top", "~{totals.demand().estimated}"],
+    ["Days recorded as empty", "{totals.days_recorded_empty()}"],
+    ["  with nothing to go on (~?)", "{totals.unknown_days}"],
   ])
   """
     {facts}

@@ -29,7 +29,7 @@ test "an empty day with nothing to estimate from isn't passed off as recorded" {
   past = history_of([:empty(2)])
   run = Replay(Shelf { opening_stock: 50, life: none }, daily_settings(), past)
   expect squeezed_lines(ledger_table(run))[1] == "Mon 2026-01-05 2 ~? 50 0 0 0 2 0 0 48"
-  expect squeezed_lines(demand_note(past.days)).has("with nothing to go on (~?) 1")
+  expect squeezed_lines(demand_note(run.entries, Totals(run))).has("with nothing to go on (~?) 1")
   expect squeezed_lines(results_table(Totals(run), Totals(run))).last_items(4) == [
     "Left at the end 48 48 same",
     "",
@@ -143,7 +143,8 @@ test "the note on demand accounts for a day that outsold only its own weekday" {
   past = history_of([Sales.stocked(2)] + samples.steady(6, 100) + [Sales.empty(10)])
   expect estimate_cell(past.days[7]) == "~0"
 
-  note = squeezed(demand_note(past.days))
+  run = Replay(Shelf { opening_stock: 50, life: none }, daily_settings(), past)
+  note = squeezed(demand_note(run.entries, Totals(run)))
   expect note.contains("Only those on its own weekday count, if there are any.")
   expect note.contains("If none did, nothing is added (~0).")
 }

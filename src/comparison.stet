@@ -9,7 +9,7 @@ pub table Measure  | title: Str         | is_more_better: Bool {
   missed_recorded  | "  recorded"       | false
   missed_estimated | "  estimated"      | false
   served           | "Demand served"    | true
-  empty_days       | "Empty-shelf days" | false
+  empty_shelf_days | "Empty-shelf days" | false
   average_stock    | "Average stock"    | false
   spoilage         | "Spoilage"         | false
   leftover         | "Left at the end"  | false
@@ -24,7 +24,7 @@ fn Measure.value(self, totals: Totals) -> Int {
     :missed_recorded => totals.missed.recorded
     :missed_estimated => totals.missed.estimated
     :served => totals.served_tenths()
-    :empty_days => totals.empty_days
+    :empty_shelf_days => totals.empty_shelf_days
     :average_stock => totals.average_stock_tenths()
     :spoilage => totals.spoiled
     :leftover => totals.closing
@@ -36,7 +36,7 @@ fn Measure.holds_estimate(self, totals: Totals) -> Bool {
     :missed | :served => totals.some_day_was_empty()
     :missed_recorded => false
     :missed_estimated => true
-    :empty_days | :average_stock | :spoilage | :leftover => totals.sold_estimated_demand()
+    :empty_shelf_days | :average_stock | :spoilage | :leftover => totals.sold_estimated_demand()
   }
 }
 

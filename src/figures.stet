@@ -14,7 +14,7 @@ spec fn Measure.amount(self, run: Replay) -> Int {
     :missed_recorded => entries.sum(recorded_missed)
     :missed_estimated => missed - entries.sum(recorded_missed)
     :served => if sold + missed == 0 { 1000 } else { sold * 1000 / (sold + missed) }
-    :empty_days => entries.count(entry => entry.closing + entry.spoiled == 0)
+    :empty_shelf_days => entries.count(entry => entry.closing + entry.spoiled == 0)
     :average_stock => if entries.is_empty() {
       0
     } else {
@@ -30,7 +30,7 @@ spec fn Measure.needs_mark(self, run: Replay) -> Bool {
     :missed_recorded => false
     :missed_estimated => true
     :missed | :served => any entry in run.entries { entry.day.demand is not :recorded }
-    :empty_days | :average_stock | :spoilage | :leftover => any entry in run.entries {
+    :empty_shelf_days | :average_stock | :spoilage | :leftover => any entry in run.entries {
       entry.sold > entry.day.sold
     }
   }

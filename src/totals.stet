@@ -52,8 +52,8 @@ pub data Totals {
   missed: Units,
   spoiled: Int,
   closing: Int,
-  empty_days: Size,
-  stock_days: Int,  // the sum of each day's closing stock
+  empty_shelf_days: Size,  // when this replay ran out, whatever the history recorded
+  stock_days: Int,         // the sum of each day's closing stock
 }
 
 pub fn Totals.new(run: Replay) -> Totals {
@@ -71,7 +71,7 @@ pub fn Totals.new(run: Replay) -> Totals {
   claim (result.missed.estimated > 0)
     == any entry in run.entries { entry.missed > max(entry.day.sold - entry.sold, 0) }
   claim (result.sold.estimated > 0) == any entry in run.entries { entry.sold > entry.day.sold }
-  claim result.empty_days == run.entries.count(entry => entry.closing + entry.spoiled == 0)
+  claim result.empty_shelf_days == run.entries.count(entry => entry.closing + entry.spoiled == 0)
   claim result.orders == run.entries.count(entry => entry.ordered > 0)
   claim result.days_with_nothing_added
     == run.entries.count(entry => entry.day.demand is :unknown | :estimated(0))
@@ -97,7 +97,7 @@ pub fn Totals.new(run: Replay) -> Totals {
     },
     spoiled: entries.sum(entry => entry.spoiled),
     closing: entries.last()?.closing else run.shelf.opening_stock,
-    empty_days: entries.count(ran_out),
+    empty_shelf_days: entries.count(ran_out),
     stock_days: entries.sum(entry => entry.closing),
   }
 }
@@ -109,9 +109,12 @@ pub fn Totals.demand(self) -> Units {
   }
 }
 
+// The history's empty days, which are the same under any settings.
+pub fn Totals.days_recorded_empty(self) -> Int { @estimated_days + @unknown_days }
+
 // One of the two rules that give a figure its ~. An empty day's recorded sales are only a guess at
 // its demand, even if nothing was added, so this marks demand, missed sales and shares served.
-pub fn Totals.some_day_was_empty(self) -> Bool { @estimated_days > 0 or @unknown_days > 0 }
+pub fn Totals.some_day_was_empty(self) -> Bool { @days_recorded_empty() > 0 }
 
 // The other rule. An estimated sale takes real stock off the shelf, and so bears on all that
 // happens afterward. This marks the results of that: empty shelves, stock, spoilage and orders.
