@@ -3,6 +3,7 @@ import printf
 import time
 import unicode
 import ./comparison { Measure }
+import ./form { Field }
 import ./history { days_compared }
 import ./ledger { Column, estimate_cell }
 import ./ordering { Number, Settings, Weekday, weekday_of }
@@ -69,24 +70,26 @@ fn Change.introduction(self) -> Text {
 
 fn settings_table(before: Settings, after: Settings) -> Text {
   var rows: List<List<Text>> = [["", "Old", "New"]]
-  new_lines = settings_lines(after)
-  for i, (title, old_value) in settings_lines(before) {
-    new_value = new_lines[i].1
-    rows.push([title, old_value, new_value, if old_value == new_value { "" } else { "changed" }])
+  for field in Field.all {
+    (was, now) = (setting_text(before, field), setting_text(after, field))
+    rows.push([field.title, was, now, if was == now { "" } else { "changed" }])
   }
 
   aligned(rows)
 }
 
-fn settings_lines(settings: Settings) -> List<(Text, Text)> {
-  days = Weekday.all.filter(day => settings.ordering_days.has(day)).map(day => day.title)
-  [
-    ("Reorder level", "{settings.reorder_level}"),
-    ("Target stock", "{settings.target_stock}"),
-    ("Case size", "{settings.case_size}"),
-    ("Delivery delay", settings.delivery_delay.with_noun("day", "days")),
-    ("Ordering days", if days.is_empty() { "none" } else { days.join(" ") }),
-  ]
+// A document has room to spell out the delay and the days, which the form abbreviates.
+fn setting_text(settings: Settings, field: Field) -> Text {
+  match field {
+    :reorder_level => "{settings.reorder_level}"
+    :target_stock => "{settings.target_stock}"
+    :case_size => "{settings.case_size}"
+    :delivery_delay => settings.delivery_delay.with_noun("day", "days")
+    :ordering_days => {
+      days = Weekday.all.filter(day => settings.ordering_days.has(day)).map(day => day.title)
+      if days.is_empty() { "none" } else { days.join(" ") }
+    }
+  }
 }
 
 fn results_table(before: Totals, after: Totals) -> Text {

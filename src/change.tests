@@ -112,7 +112,8 @@ test "the note on demand counts the history's days, whatever the replays did" (
 
 test "no ordering days and no shelf life are spelled out" {
   never_orders = Settings { ..daily_settings(), ordering_days: Set() }
-  expect settings_lines(never_orders).last() == ("Ordering days", "none")
+  expect squeezed_lines(settings_table(never_orders, never_orders)).last()
+    == "Ordering days none none"
   expect method_note(Shelf { opening_stock: 0, life: none }).contains("nothing spoils")
 }
 
