@@ -9,7 +9,9 @@ import ./ledger { Column, estimate_cell }
 import ./ordering { Number, Settings, Weekday, weekday_of }
 import ./periods { period_days }
 import ./recommendation { Recommendation, Results }
-import ./recommendation_text { Row, share_in }
+import ./recommendation_text {
+  Row, Side, goal_line, limit_line, pair_line, share_in, trial_note, verdict,
+}
 import ./replay { Entry, Replay, Shelf }
 import ./totals { Totals }
 import ./warnings
@@ -109,24 +111,29 @@ fn results_table(before: Totals, after: Totals) -> Text {
 fn warning_lines(sentences: [Text]) -> Text { sentences.map(sentence => "\n{sentence}").join("") }
 
 fn recommendation_note(recommended: Recommendation) -> Text {
-  var rows: List<List<Text>> = [["", "Old", "Recommended"]]
-  for row in Row.all {
-    rows.push([row.title, row.figure(recommended.before), row.figure(recommended.after)])
-  }
-
   """
-    Goal: serve at least {recommended.question.goal}% of demand in every period
-    {recommendation_text.limit_line(recommended.question.limit)}
-    {recommendation_text.pair_line(recommended)}
-    {recommendation_text.verdict(recommended)}{warning_lines(warnings.of_recommendation(recommended))}
+    {goal_line("{recommended.question.goal}%")}
+    {limit_line(recommended.question.limit)}
+    {pair_line(recommended)}
+    {verdict(recommended)}{warning_lines(warnings.of_recommendation(recommended))}
 
-    {aligned(rows)}
-    {recommendation_text.trial_note(recommended)}
+    {recommendation_table(recommended)}
+    {trial_note(recommended)}
 
     Demand served in each period. Periods are {period_days} days, counted back from the last
     day, and any days left over join the first.
     {periods_table(recommended.before, recommended.after)}
     """
+}
+
+fn recommendation_table(recommended: Recommendation) -> Text {
+  var rows: List<List<Text>> = [[""]]
+  for side in Side.all { rows[0].push(side.heading) }
+  for row in Row.all {
+    rows.push([Text(row.title)] + Side.all.map(side => row.figure(side.results(recommended))))
+  }
+
+  aligned(rows)
 }
 
 fn periods_table(before: Results, after: Results) -> Text {

@@ -5,10 +5,11 @@ import extra/term_ui as ui
 import ./app { App }
 import ./change { Change }
 import ./comparison { Measure }
+import ./goal { Goal }
 import ./level_search { LevelSearch }
 import ./pair_search { PairQuestion }
 import ./recommendation { PendingRecommendation, Recommendation, Results }
-import ./recommendation_text { Row }
+import ./recommendation_text { Row, Side }
 import ./styles
 import ./totals { share_tenths }
 import ./warnings
@@ -18,7 +19,7 @@ const wide: ui.Length = :fixed(76)
 
 pub fn level_search_dialog(edit app: App, running: LevelSearch) {
   ui.dialog("search", "Find a reorder level", width: width, gap: 1, () => {
-    ui.label("Goal: serve at least ◂ {running.question.goal}% ▸ of demand")
+    ui.label("Goal: serve at least {with_arrows(running.question.goal)} of demand")
     if running.is_done() {
       level_search_result(running)
       if ui.is_pressed(:enter, help: "use it") { app.use_found_level() }
@@ -32,6 +33,8 @@ pub fn level_search_dialog(edit app: App, running: LevelSearch) {
     goal_keys(edit app)
   })
 }
+
+fn with_arrows(goal: Goal) -> Text { "◂ {goal}% ▸" }
 
 fn goal_keys(edit app: App) {
   if ui.is_pressed(:left, help: "lower") { app.change_goal(-1) }
@@ -100,8 +103,7 @@ pub fn recommendation_dialog(edit app: App, recommended: Recommendation) {
         for row in Row.all { ui.label(row.title) }
       })
 
-      results_column("Old", recommended.before)
-      results_column("Recommended", recommended.after)
+      for side in Side.all { results_column(side.heading, side.results(recommended)) }
     })
 
     ui.text(recommendation_text.trial_note(recommended))
@@ -114,7 +116,7 @@ pub fn recommendation_dialog(edit app: App, recommended: Recommendation) {
 fn recommendation_frame(question: PairQuestion, gap: Size, children: fn()) {
   ui.dialog("recommend", "Recommend a level and a target", width: wide, gap: gap, () => {
     ui.column(() => {
-      ui.label("Goal: serve at least ◂ {question.goal}% ▸ of demand in every period")
+      ui.label(recommendation_text.goal_line(with_arrows(question.goal)))
       ui.label(recommendation_text.limit_line(question.limit))
     })
 

@@ -5,6 +5,18 @@ import ./pair_search { Pair }
 import ./periods { Period }
 import ./recommendation { Recommendation, Results, trial_days }
 
+pub table Side | heading: Str {
+  before       | "Old"
+  after        | "Recommended"
+}
+
+pub fn Side.results(self, recommended: Recommendation) -> read Results {
+  match self {
+    :before => recommended.before
+    :after => recommended.after
+  }
+}
+
 pub table Row   | title: Str {
   served        | Measure.served.title
   worst_period  | "Worst period"
@@ -32,6 +44,11 @@ pub fn share_in(period: Period, results: Results) -> Text {
 }
 
 fn named(pair: Pair) -> Text { "level {pair.level} and target {pair.target}" }
+
+// The caller writes the percentage, since the dialog puts arrows around it.
+pub fn goal_line(percentage: Str) -> Text {
+  "Goal: serve at least {percentage} of demand in every period"
+}
 
 pub fn limit_line(limit: Number) -> Text { "Limit: a target of {limit}" }
 
