@@ -27,7 +27,6 @@
 - On an empty day, recorded sales are served before estimated demand.
 - An order that's still on its way at the end isn't a delivery, but it counts as placed, both in the number of orders and for the warning that there was none.
 - A replayed day has an empty shelf if nothing is left when selling ends, before spoilage is thrown out. Average stock is the mean closing stock. A share of demand served, in a period or in all, is rounded down.
-- Sales rows may be in any order, but a missing or repeated day is refused.
 
 ### The form
 - Numbers are whole, and have at most nine digits, so that totals stay exact. A tenth digit is ignored.
@@ -42,7 +41,6 @@
 - A minimum order is under both Old and New in the form, in the line that's otherwise blank, and with the method in a saved change. Both give the product's own number, before it's rounded up to cases.
 - A total that's too wide for the comparison, which takes about 11 digits at 80 columns, keeps its `~` and ends in `…`. The saved change has it whole.
 - When a page of days is too wide for the screen, it leaves out In, then Order, and then Spoil, so that no figure is cut at 80 columns. A wider terminal and the saved change have them all.
-- A manager reviews a change by reading the saved document. The program doesn't approve or apply it.
 
 ### `f` and `r`
 - `f`, `r` and the trial share one goal, which starts at 95%, counts estimated demand, and stays changed after Escape.

@@ -1,6 +1,16 @@
 # Reorder Settings Workbench
 
-A terminal form for a product's replenishment settings. At each key it replays the product's sales history under the old and the new settings, and shows the empty shelves, stock and spoilage that each would have caused. It can search for a reorder level, or recommend a level and a target together, and saves the change with its evidence for a manager.
+This is a terminal program for a retail planner who is about to change how a product is reordered. You type new settings into a form. At each key, the program replays the product's past sales under the old and the new settings, and shows the missed sales, stock and spoilage that each would have caused. It can also find a reorder level for you, or recommend a level and a target stock together.
+
+When you save a change, the program writes a document with the evidence, for a manager to read. It doesn't approve or apply the change.
+
+## A first session
+The sample is a made-up shop's yogurt. In a terminal of at least 80 by 24, run this from the project's folder:
+
+    stet build
+    tmp/main sample/yogurt.json sample/yogurt.csv
+
+Press `f`. The program finds that 33 is the lowest reorder level that serves 95% of demand. Press Enter to put that level in the form, and you see this screen. A `~` marks a figure that holds estimated demand, or depends on it.
 
 ```
 ╭ Greek yogurt 500 g ───────────────╮╭ 112 days replayed, 20 estimated (~) ────╮
@@ -29,13 +39,37 @@ A terminal form for a product's replenishment settings. At each key it replays t
  ↑↓ field  0-9 ←→ edit  [ ] scroll  v view  f find  r recommend  s save  q quit
 ```
 
-## Running it
+Press `s`, type `Empty most Mondays` as your reason, and press Enter. The last line of the screen names the saved file. Press `q` to quit, and then read the start of that file:
 
-    stet build
-    tmp/main sample/yogurt.json sample/yogurt.csv
+    head -n 19 changes/*-greek-yogurt-500-g-1.txt
 
-The sample is a made-up shop. Use a terminal of at least 80 by 24. Press `f` and Enter to get the screen above, and then `s` and Enter to save it.
+It prints this, with the day's date:
 
+```
+Proposed reorder settings for Greek yogurt 500 g
+------------------------------------------------
+Saved on 2027-01-08 (UTC) for a manager's review. It hasn't been applied.
+Reason: Empty most Mondays
+A figure with ~ holds estimated demand, or depends on it.
+
+Settings
+--------
+                        Old          New
+Reorder level            24           33  changed
+Target stock             84           84
+Case size                12           12
+Delivery delay       2 days       2 days
+Ordering days   Mon Wed Fri  Mon Wed Fri
+
+Results of the replay
+---------------------
+                     Old     New  Change
+Missed sales        ~160     ~54   -~106
+```
+
+The file goes on with the other results, both stock balances, the method and both day-by-day ledgers. To save somewhere other than `changes/`, add `--out FOLDER` when you start the program. The product's file is never changed.
+
+## The keys
 | Key | What it does |
 |-|-|
 | ↑ ↓, Tab, Enter | Choose a field |
@@ -50,66 +84,100 @@ The sample is a made-up shop. Use a terminal of at least 80 by 24. Press `f` and
 
 A digit starts a new number, unless the key just before it was a digit or Backspace in the same field.
 
-A saved change is a text file in `changes/`, or in the folder after `--out`. It has both sets of settings, their results, their stock balances, the method and both day-by-day ledgers. The product's file is never changed.
+The share of demand that `f` and `r` aim for is the goal. In either dialog, ← and → change the goal, Enter puts the answer in the form once the search is done, and Escape leaves the form alone. Both keep the form's other settings.
 
-## Recommending a level and a target
-`r` opens a recommendation. ← and → change its goal, Enter puts the pair in the form once the search is done, and Escape leaves the form alone. On the sample it recommends level 49 and target 61, which serve 95% in each of four periods and spoil ~8, where `f`'s answer spoils ~33.
+## Your own files
+**The product** is a JSON file, like [sample/yogurt.json](sample/yogurt.json). It has a name, the stock on the first morning, the shelf life and the current settings. Leave out `shelf_life_days` if the product doesn't spoil.
 
-- **Periods** are 28 days, counted back from the last day. Days left over at the start join the first, so a history under 56 days is one period. Each replay runs unbroken through them all. A period meets the goal if it serves at least that share of its demand, estimates included, and one with no demand serves 100%. Its shortfall is the fewest further units that it had to sell to meet the goal.
-- **The choice** is among every target from 0 up to the limit, with every level up to that target. The other settings are the form's. It takes the least total shortfall, then the least spoilage, the least average stock before rounding, the lower target and the lower level. If no pair meets the goal in every period, it says so, and offers the closest.
-- **The limit** is the larger of the old target and the form's, so raise the form's to look further. Once you accept a recommendation, the limit stays what it was until you next type a digit in the target. Arrows and Backspace don't move it. From that digit on, it follows the form again. The trial has the same limit, so **a target that you type after seeing results can carry your own hindsight into the trial.** So can the digits of a recommended target that you keep, by Backspace and then a digit.
-- **The trial** is the pair that the same rules choose for the history without its last period, and the share that this pair serves in that period when the whole history is replayed. It needs 56 days. **The trial is one period's evidence, and no forecast.** On the sample, its pair serves only ~75.8% there.
+**A supplier's minimum** goes beside the shelf life, as in `"minimum_order": 48`. It's a number of units from 0 to 999999999, and there's no minimum if it's 0 or left out, as in the sample. The form shows it and a saved change states it, but it isn't a setting, and no key changes it.
 
-A year of sales with a limit of 500 takes about three seconds, and twice the limit takes four times as long.
-
-If the five new settings are exactly those that the last recommendation you accepted left in the form, the saved change has a section with all that the dialog showed then, and each period's dates and share served under the old and the new settings.
-
-## Warnings
-A warning changes no choice, verdict or figure, and stops nothing from being accepted or saved. A saved recommendation keeps those that its dialog showed.
-
-- **Empty days with nothing added.** An empty day gets no estimate if no stocked day came before it (`?`), and an estimate of nothing if the comparable days give no more than it sold (`~0`). **The demand on such a day can't be known** from the sales, so it's replayed on what it sold. `f`, `r` and a saved change say how many there are, and that more may have been missed.
-- **No order is placed.** If the settings that `f` or `r` offers, or the new ones in a saved change, place no order in the whole replay, it says that this history doesn't test them. That happens when the opening stock outlasts the history, for example.
-- **Sales missed before the first possible delivery.** That delivery is on the history's first ordering day plus the delay, by the form's settings, and with no ordering day there's none. When the sales missed before it are by themselves enough to fail a period, `r` says so, and that a higher limit won't help. Those days still count toward the goal.
-
-## Its files
-- **The product** is JSON, like [sample/yogurt.json](sample/yogurt.json): a name, the stock on the first morning, the shelf life and the current settings. Leave out `shelf_life_days` if it doesn't spoil.
-- **A supplier's minimum** goes in the product, beside the shelf life, as in `"minimum_order": 48`. It's a number of units from 0 to 999999999, and there's no minimum if it's 0 or left out, as in the sample. The form shows it and a saved change states it, but it isn't a setting, and no key changes it.
-- **The sales** are CSV, like [sample/yogurt.csv](sample/yogurt.csv), with one row for each day: `date`, `sold`, and `shelf_empty`, which is `yes` if the shelf was empty at any time that day, and otherwise `no`.
+**The sales** are a CSV file, like [sample/yogurt.csv](sample/yogurt.csv), with one row for each day. The columns are `date`, `sold` and `shelf_empty`, which is `yes` if the shelf was empty at any time that day, and otherwise `no`. The rows may be in any order, but a missing or repeated day is refused.
 
 A day when the shop was closed is a row that sold 0, with `shelf_empty` as `no`. It counts as a stocked day, so it can lower later estimates, and orders and deliveries still happen on it.
 
 ## How it replays
-Each morning of an ordering day, if the stock on the shelf and on order is at or below the reorder level, it orders the fewest cases that reach the target. Then the day's delivery arrives, the oldest stock is sold first, and expired stock is thrown out.
+On the morning of an ordering day, if the stock on the shelf and on order is at or below the reorder level, the replay orders the fewest cases that reach the target. Then the day's delivery arrives, the oldest stock is sold first, and expired stock is thrown out.
 
-An order that's smaller than the supplier's minimum is raised to it, even if that takes the stock past the target. The supplier never splits a case, so a minimum of 50 in cases of 12 means 60. The minimum never causes an order. It applies to the old and the new settings, and to all that `f`, `r` and the trial replay.
+An order that's smaller than the supplier's minimum is raised to it, even if that takes the stock past the target. The supplier never splits a case, so a minimum of 50 in cases of 12 means 60. The minimum never causes an order. It applies to the old and the new settings, and to all that `f` and `r` replay.
 
-An empty day's demand is estimated from the last 56 stocked days before it. It takes those on the same weekday (or all, if there are none), and averages the ones that sold at least as much. The part above the recorded sales is kept apart, and a figure that holds any of it has a `~`. Once a replay has sold some of it, its stock and spoilage depend on the estimates, so those results have a `~` too. An empty day with no stocked day before it is unknown (`?`). Missed sales and the share served have a `~` whenever any day was empty. Later days are never used, so estimates are low when a history opens on empty shelves.
+On a day when the shelf was empty, customers may have wanted more than was sold. That day's demand is estimated from the last 56 stocked days before it. The program takes those on the same weekday (or all of them, if there are none), and averages the ones that sold at least as much. The part above the recorded sales is kept apart, and marked with a `~`. Once a replay has sold some of it, its stock and spoilage depend on the estimates, so those results have a `~` too. [NOTES.md](NOTES.md) says exactly which figures have one.
+
+## Recommending a level and a target
+On the sample, `r` recommends level 49 and target 61. They serve 95% in each of four periods and spoil ~8, where `f`'s answer spoils ~33.
+
+**Periods** are 28 days, counted back from the last day. Days left over at the start join the first, so a history under 56 days is one period. Each replay runs unbroken through them all. A period meets the goal if it serves at least that share of its demand, estimates included, and one with no demand serves 100%. Its shortfall is the fewest further units that it had to sell to meet the goal.
+
+**The choice** is among every target from 0 up to the limit, with every level up to that target. `r` takes the pair with the least total shortfall. Ties go to the least spoilage, then the least average stock before rounding, then the lower target and then the lower level. If no pair meets the goal in every period, it says so, and offers the closest.
+
+**The limit** is the larger of the old target and the form's, so raise the form's to look further. Once you accept a recommendation, the limit stays what it was until you next type a digit in the target. Arrows and Backspace don't move it. From that digit on, it follows the form again. A year of sales with a limit of 500 takes two or three seconds, and twice the limit takes four times as long.
+
+**The trial** tries the same rules on days that they haven't seen. It chooses a pair for the history without its last period, under the same limit. It then replays the whole history, and reports the share that this pair serves in that last period. It needs 56 days of sales.
+
+A saved change includes the last recommendation that you accepted, if its five new settings are exactly those that the recommendation left in the form. That section has all that the dialog showed, and each period's dates and share served under the old and the new settings.
+
+## Warnings
+A warning changes no choice, verdict or figure, and stops nothing from being accepted or saved. A saved recommendation keeps those that its dialog showed.
+
+- **Some empty days had nothing added.** An empty day gets no estimate if no stocked day came before it (`?`), and an estimate of nothing if the comparable days give no more than it sold (`~0`). `f`, `r` and a saved change say how many such days there are, and that more sales may have been missed.
+- **No order is placed.** If the settings that `f` or `r` offers, or the new ones in a saved change, place no order in the whole replay, the program says that this history doesn't test them. That happens when the opening stock outlasts the history, for example.
+- **Sales were missed before the first possible delivery.** That delivery is on the history's first ordering day plus the delay, by the form's settings, and with no ordering day there's none. When the sales missed before it are by themselves enough to fail a period, `r` says so, and that a higher limit won't help. Those days still count toward the goal.
+
+## What the evidence can't tell you
+- **`f` and `r` choose with hindsight.** A replay's orders use only what was known that day, but both searches choose settings by looking at the whole history.
+- **The trial is one period's evidence, and no forecast.** On the sample, its pair serves only ~75.8% in that period.
+- **Your own hindsight can reach the trial.** A target that you type after seeing results can set the trial's limit. So can the digits of a recommended target that you keep, by Backspace and then a digit.
+- **Some demand can't be known.** An empty day with nothing added is replayed on what it sold. Later days are never used for an estimate, so estimates are low when a history opens on empty shelves.
+- **Some figures with no `~` can depend on estimates.** They are the "recorded" line of missed sales, and the stock in the chart, the ledgers and the saved balance.
 
 ## What's proved
-The proofs cover what the program works out, whenever it gives an answer. **Reading the two files, which key does what, and putting the answers on the screen and in a saved change are only tested.** That goes for every rule below.
+`stet prove` shows that these hold for every input, whenever the program gives an answer. They are about what it works out. How that gets from your files and keys to the screen and the page is in the next section.
 
-- **The history is the sales rows.** No row is dropped, changed or made up, and no date is skipped or repeated. If the program says that a day is missing or repeated, it is.
-- **No hindsight.** With the same product and settings, two sales files that agree before a date give the same order on that date. This is about a replay's orders: `f` and `r` do choose settings by looking at the whole history.
-- **Estimates** are drawn only from earlier stocked days, and never make a day busier than the busiest of those. An empty day never counts as stocked, and is unknown exactly when no stocked day came before it. The size of an estimate is only tested, so nothing proves that it's large enough.
-- **Orders** are placed on an ordering day exactly when the stock on the shelf and on order is at or below the reorder level, and short of the target. Each is the fewest whole cases that reach both the target and the minimum, and arrives after the delay.
-- **No order is smaller than the product's minimum,** in any replay: the old settings, the new ones, `f`, `r` or the trial.
-- **The stock balances.** Opening stock plus deliveries equals sales plus spoilage plus closing stock, on each day and in the totals. No sale is missed while there's stock.
-- **Shelf life.** With the oldest sold first, no unit is sold before it arrives or after its last day. A unit that's unsold is thrown out on its last day, and on no other. With no shelf life, nothing is thrown out.
-- **The figures** in the comparison, from "Missed sales" to "Left at the end", and their changes are what the replay gives, with a `~` exactly where NOTES.md says. So are a ledger's estimates, and its columns from Open to Left. Its dates and its column of recorded sales are only tested.
-- **Estimates are kept apart.** A replay's totals never count them as recorded sales. In the comparison, an Old or New figure with no `~` is what the recorded sales alone would give. The exception is the "recorded" line of missed sales. That line, and the stock in the chart, the ledgers and the saved balance, can depend on estimates and have no `~`.
-- **The evidence is for the form's settings.** The old and the new replay use the same history, and the new one uses the settings in the form. A change is made from those two replays. `f` and `r` use the chosen goal, and the form's other settings. Using `f`'s answer changes only the level, and accepting `r`'s changes only the level and the target.
-- **A change includes the last recommendation that you accepted** exactly when the form has the five settings that it left there.
-- **`f` finds the lowest level that meets the goal.** If no level up to the target does, it finds one that misses the least.
-- **`r` finds the best pair** up to the limit, by the periods and the order given above. The pair counts as meeting the goal exactly when it does in every period, and if it doesn't, no pair up to the limit does. Its results come from replays of the old and the recommended settings. The text of `r`'s figures, with their `~`, is only tested.
-- **The trial** has the best pair for the history without its last period, so for a given limit, that period's sales and empty shelves can't affect its choice. There's a trial exactly when there are 56 days or more. The share that it reports for the last period, and whether that met the goal, are only tested.
-- **Only your own edits move the limit.** Asking, accepting, using `f`'s answer and saving never do, and once you've accepted a recommendation, no edit does until a digit is typed in the target. So however often you ask and accept, the last period can't reach the trial through the limit, unless you type a target.
-- **The counts behind the warnings,** of empty days with nothing added and of orders placed, are the replay's. **When `r` finds that a higher limit won't help, no level and target at all meet the goal** with the form's other settings. That it finds this whenever the early missed sales fail a period, the figures that it gives, and that each warning appears just when it should are only tested.
-- **Saving can't replace a change.** Apart from reading, the program only makes folders and new files. A save makes at most one file, which holds that change's document, and settings only count as saved if the save reports success.
+**The history**
+- No sales row is dropped, changed or made up, and no date is skipped or repeated. If a day is refused as missing or repeated, it is.
+- An estimate is drawn only from earlier stocked days, and never makes a day busier than the busiest of those.
+- An empty day never counts as stocked. It's unknown exactly when no stocked day came before it.
 
-## What's checked at run time
-Arithmetic overflow, indexes, the range of each number that's read or typed, and that the workbench has at least one day to replay.
+**Every replay**
+- Orders use no hindsight. With the same product and settings, two sales files that agree before a date give the same order on that date.
+- An order is placed on an ordering day exactly when the stock on the shelf and on order is at or below the reorder level, and short of the target.
+- Each order is the fewest whole cases that reach both the target and the minimum, and it arrives after the delay.
+- Opening stock plus deliveries equals sales plus spoilage plus closing stock, on each day and in the totals. No sale is missed while there's stock.
+- With the oldest sold first, no unit is sold before it arrives or after its last day. An unsold unit is thrown out on its last day, and on no other. With no shelf life, nothing is thrown out.
+
+**The figures**
+- The comparison's figures, from "Missed sales" to "Left at the end", and their changes are what the replay gives, with a `~` exactly where NOTES.md says. So are a ledger's estimates, and its columns from Open to Left.
+- A replay's totals never count an estimate as a recorded sale.
+- An Old or New figure in the comparison that has no `~` is what the recorded sales alone would give, except in the "recorded" line.
+- The counts of orders placed and of empty days with nothing added are the replay's.
+
+**`f` and `r`**
+- Both use the chosen goal and the form's other settings. Using `f`'s answer changes only the level, and accepting `r`'s changes only the level and the target.
+- `f` finds the lowest level that meets the goal. If no level up to the target does, it finds one that misses the least.
+- `r` finds the best pair up to the limit, by the order given above. Its results come from replays of the old and the recommended settings.
+- That pair counts as meeting the goal exactly when it does in every period. If it doesn't, no pair up to the limit does.
+- When `r` finds that a higher limit won't help, no level and target at all meet the goal with the form's other settings.
+- There's a trial exactly when there are 56 days or more. It has the best pair for the history without its last period, so for a given limit, that period's sales and empty shelves can't affect its choice.
+- Asking, accepting, using `f`'s answer and saving never move the limit. Once you've accepted a recommendation, no edit moves it until a digit is typed in the target.
+
+**A change**
+- The old and the new replay use the same history, and the new one uses the settings in the form. A change is made from those two replays.
+- A change includes the last recommendation that you accepted exactly when the form has the five settings that it left there.
+- Saving can't replace a change, since apart from reading, the program only makes folders and new files.
+- A save makes at most one file, which holds that change's document. Settings only count as saved if the save reports success.
 
 ## What's only tested
-Besides the jobs named above: when a digit starts a new number, the chart and its marks, the colors for better and worse, the title's counts of days, the wording of `f`'s and `r`'s answers, a saved change's stock balance and notes, that a minimum is shown only when there is one, that each dialog is whole at 80 by 24 and leaves no part of a figure showing, and the question before quitting.
+None of these is proved. `stet test --scripts` tries them on examples, and many of them on generated inputs too.
 
-Estimates, replays, the choice of a pair, the warnings and typing are compared with plain models. A script times a year's recommendation. Saving is tested under crashes and disk faults, and with several planners at once.
+- **Input.** Tests cover reading the two files, which key does what, when a digit starts a new number, and the question before quitting.
+- **The size of an estimate.** It's compared with a plain model, but nothing proves that it's large enough.
+- **The screen.** Tests cover putting every answer on the screen, the chart and its marks, the verdicts behind the colors for better and worse, and the title's counts of days. They also check that a minimum is shown only when there is one, that each dialog is whole at 80 by 24, and that it leaves no part of a figure showing.
+- **The saved document.** Tests cover putting every answer in it, its stock balance and notes, and a ledger's dates and recorded sales.
+- **What `f` and `r` say.** Tests cover the wording of their answers, and the text of `r`'s figures with their `~`. They also cover the share that the trial reports for the last period, and whether that met the goal.
+- **The warnings.** A plain model checks that each appears just when it should, and with the right figures. That includes `r` noticing every time that early missed sales fail a period.
+- **Saving under faults.** It's tried with crashes, disk faults and several planners at once.
+- **Speed.** A script times a year's recommendation.
+
+Replays and the choice of a pair are compared with plain models too, beside their proofs.
+
+## What's checked at run time
+The program checks for arithmetic overflow and bad indexes as it runs. It also checks the range of each number that's read or typed, and that there's at least one day to replay.
